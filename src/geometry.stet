@@ -1,0 +1,53 @@
+// Points on a grid of nanometers, where questions such as "which side?" have exact answers, and
+// vectors in millimeters for everything that involves an angle. In both, y points up.
+import vectors { Vec2, vec2 }
+
+pub const nanometers_per_mm = 1_000_000.0
+
+// A kilometer. Within it, the exact tests fit in an i128.
+pub const max_coordinate = 1_000_000_000_000
+
+pub type Coordinate = Int where -max_coordinate <= it <= max_coordinate
+pub data Point { x: Coordinate, y: Coordinate }
+pub type Vector = Vec2<F64>
+
+pub fn to_mm(nanometers: Int) -> F64 { F64(nanometers) / nanometers_per_mm }
+
+// Rounds to the grid. The length has to be one that the program worked out from checked input.
+pub fn to_nanometers(mm: F64) -> Int {
+  (mm * nanometers_per_mm).round().to_int() else panic("a length is finite")
+}
+
+pub fn Point.nearest(mm: Vector) -> Point {
+  Point { x: to_nanometers(mm.x), y: to_nanometers(mm.y) }
+}
+
+pub fn Point.mm(self) -> Vector { vec2(to_mm(@x), to_mm(@y)) }
+
+// Subtracts before converting, so a small shape far from the origin loses no precision.
+pub fn Point.toward(self, other: Point) -> Vector { vec2(to_mm(other.x - @x), to_mm(other.y - @y)) }
+
+pub Point is Shown {
+  fn text(self) -> Text {
+    "{to_mm(@x).without_exponent()},{to_mm(@y).without_exponent()}"
+  }
+}
+
+// How far `point` is to the left of the line from `from` to `to`, times the distance between those.
+pub fn leftward(from: Point, to: Point, point: Point) -> i128 {
+  i128(to.x - from.x) * (point.y - from.y) - i128(to.y - from.y) * (point.x - from.x)
+}
+
+// How far `point` is past `from` in the direction of `to`, times the distance between those.
+pub fn forward(from: Point, to: Point, point: Point) -> i128 {
+  i128(to.x - from.x) * (point.x - from.x) + i128(to.y - from.y) * (point.y - from.y)
+}
+
+// The neighbors of a position in a ring of `count` corners.
+pub fn next(index: Int, count: Int) -> Int {
+  if index + 1 == count { 0 } else { index + 1 }
+}
+
+pub fn previous(index: Int, count: Int) -> Int {
+  if index == 0 { count - 1 } else { index - 1 }
+}

@@ -1,0 +1,118 @@
+// Outlines with no dents. Edge i runs from corner i to the next corner, counterclockwise.
+import ./geometry { Point, forward, leftward, next, previous }
+
+pub type Outline { pub readonly corners: List<Point> }
+  claim @corners.size >= 3
+  claim is_convex(@corners)
+
+// Whichever edge lies on the ledge, every other corner is clear above it.
+spec fn is_convex(corners: [Point]) -> Bool {
+  every edge in 0..corners.size { clears_edge(corners, edge, corners.size) }
+}
+
+// The first `count` corners, apart from the edge's own two, are on the inner side of the edge.
+spec fn clears_edge(corners: [Point], edge: Int, count: Int) -> Bool {
+  require 0 <= edge < corners.size, count <= corners.size
+
+  end = if edge == corners.size - 1 { 0 } else { edge + 1 }
+  every other in 0..count {
+    other == edge
+      or other == end
+      or is_counterclockwise(corners[edge], corners[end], corners[other])
+  }
+}
+
+spec fn is_counterclockwise(a: Point, b: Point, c: Point) -> Bool {
+  a.x * b.y + b.x * c.y + c.x * a.y > a.y * b.x + b.y * c.x + c.y * a.x
+}
+
+pub type Flaw = no_area | dent(Point)
+
+// Takes the points in either direction. Repeats of a point, and points along a straight edge,
+// aren't corners and are left out.
+pub fn Outline.new(points: [Point]) -> Outline {
+  var corners = without_straight_points(without_repeats(points))
+  if is_clockwise(corners) { corners[1..].reverse() }
+  Outline.of_corners(corners)
+}
+
+fn Outline.of_corners(take corners: List<Point>) -> Outline {
+  claim succeeds == (old corners.size >= 3 and is_convex(old corners))
+  claim if succeeds { result.corners == old corners }
+
+  count = corners.size
+  if count < 3 { fail Flaw.no_area }
+
+  // A corner that turns the wrong way is the most useful one to name, so those are looked for
+  // first.
+  for edge in 0..count {
+    end = next(edge, count)
+    if not is_inside_edge(corners, edge, next(end, count)) { fail Flaw.dent(corners[end]) }
+  }
+
+  // An outline can turn left at every corner and still cross itself, as a star does.
+  for edge in 0..count {
+    invariant every done in 0..edge { clears_edge(corners, done, count) }
+
+    for other in 0..count {
+      invariant clears_edge(corners, edge, other)
+
+      if other == edge or other == next(edge, count) { continue }
+      if not is_inside_edge(corners, edge, other) { fail Flaw.dent(corners[other]) }
+    }
+  }
+
+  Outline { corners }
+}
+
+fn is_inside_edge(corners: [Point], edge: Int, other: Int) -> Bool {
+  require 0 <= edge < corners.size, 0 <= other < corners.size
+  claim result
+    == is_counterclockwise(corners[edge], corners[next(edge, corners.size)], corners[other])
+
+  leftward(corners[edge], corners[next(edge, corners.size)], corners[other]) > 0
+}
+
+fn without_repeats(points: [Point]) -> List<Point> {
+  var distinct = copy points
+  distinct.dedup()
+  if distinct.size > 1 and distinct[0] == distinct[distinct.size - 1] { _ = distinct.pop() }
+  distinct
+}
+
+fn without_straight_points(points: [Point]) -> List<Point> {
+  var corners = List<Point>()
+  for index, point in points {
+    before = points[previous(index, points.size)]
+    after = points[next(index, points.size)]
+    is_between = leftward(before, after, point) == 0 and forward(point, before, after) < 0
+    if not is_between { corners.push(point) }
+  }
+
+  corners
+}
+
+// Judged at the leftmost corner, which can't be part of a dent.
+fn is_clockwise(corners: [Point]) -> Bool {
+  at = corners.find_min_by(corner => (corner.x, corner.y)) else return false
+  leftward(corners[previous(at, corners.size)], corners[at], corners[next(at, corners.size)]) < 0
+}
+
+pub fn Outline.size(self) -> Int { @corners.size }
+
+// The two ends of an edge. When it lies on the ledge, the first is on the left.
+pub fn Outline.edge(self, index: Int) -> (Point, Point) {
+  require 0 <= index < @corners.size
+
+  (@corners[index], @corners[next(index, @corners.size)])
+}
+
+// A point on the outline itself counts as inside.
+pub fn Outline.contains(self, point: Point) -> Bool {
+  for index in 0..@size() {
+    (from, to) = @edge(index)
+    if leftward(from, to, point) < 0 { return false }
+  }
+
+  true
+}
