@@ -1,0 +1,65 @@
+// A shape as a rigid body: a plate of even thickness, with weights hidden in it.
+import vectors { vec2 }
+import ./geometry { Point, Vector, leftward }
+import ./outline { Outline }
+
+pub type Grams = F64 where it > 0.0
+pub data Weight { grams: Grams, at: Point }
+
+pub type Body {
+  pub readonly outline: Outline,
+  pub readonly weights: List<Weight>,
+  pub readonly balance_point: Point,
+  // The moment of inertia about the balance point, divided by the mass, in square millimeters.
+  pub readonly spread: F64,
+}
+
+pub type WeightOutside { pub at: Point }
+
+// A part of the body. Its center is measured from the outline's first corner, and its spread is
+// about its own center.
+data Part { grams: F64, center: Vector, spread: F64 }
+
+pub fn Body.new(take outline: Outline, plate_grams: Grams, take weights: List<Weight>) -> Body {
+  origin = outline.corners[0]
+  var parts = triangles(outline, plate_grams)
+  for weight in weights {
+    if not outline.contains(weight.at) { fail WeightOutside { at: weight.at } }
+    parts.push(Part { grams: weight.grams, center: origin.toward(weight.at), spread: 0.0 })
+  }
+
+  whole = combine(parts)
+  offset = Point.nearest(whole.center)
+  balance_point = Point { x: origin.x + offset.x, y: origin.y + offset.y }
+  Body { outline, weights, balance_point, spread: whole.spread }
+}
+
+// Cuts the plate into a fan of triangles around its first corner.
+fn triangles(outline: Outline, plate_grams: Grams) -> List<Part> {
+  origin = outline.corners[0]
+  var parts = List<Part>()
+  for edge in 1..outline.size() - 1 {
+    (from, to) = outline.edge(edge)
+    (a, b) = (origin.toward(from), origin.toward(to))
+    parts.push(Part {
+      grams: F64(leftward(origin, from, to)),  // In proportion to its area, for now.
+      center: (a + b) / 3.0,
+      spread: (a.length_squared() + b.length_squared() + (b - a).length_squared()) / 36.0,
+    })
+  }
+
+  density = plate_grams / parts.sum(part => part.grams)
+  for edit part in parts { part.grams *= density }
+  parts
+}
+
+fn combine(parts: [Part]) -> Part {
+  grams = parts.sum(part => part.grams)
+  center = vec2(
+    parts.sum(part => part.grams * part.center.x),
+    parts.sum(part => part.grams * part.center.y),
+  ) / grams
+
+  inertia = parts.sum(part => part.grams * (part.spread + (part.center - center).length_squared()))
+  Part { grams, center, spread: inertia / grams }
+}

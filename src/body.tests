@@ -1,0 +1,41 @@
+import ./samples { at, block, points }
+
+test "a plain block balances at its middle" {
+  body = Body(block(60.0, 20.0), 100.0, [])
+  expect body.balance_point == at(30.0, 10.0)
+  expect body.spread.is_near((60.0 * 60.0 + 20.0 * 20.0) / 12.0, 1e-9)
+}
+
+test "a triangle balances at the mean of its corners, however far it's drawn from 0,0" {
+  far = each(0.0, 900_000.0)
+  outline = Outline(points([(far, far), (far + 9.0, far), (far, far + 3.0)]))
+  expect Body(outline, 1.0, []).balance_point == at(far + 3.0, far + 1.0)
+}
+
+test "a hidden weight pulls the balance point toward it" {
+  body = Body(block(60.0, 20.0), 100.0, [Weight { grams: 300.0, at: at(10.0, 10.0) }])
+  expect body.balance_point == at(15.0, 10.0)
+  expect body.spread.is_near((100.0 * (4000.0 / 12.0 + 225.0) + 300.0 * 25.0) / 400.0, 1e-9)
+}
+
+test "a weight can't be hidden outside the outline" {
+  weight = Weight { grams: 1.0, at: at(61.0, 10.0) }
+  expect Body(block(60.0, 20.0), 100.0, [weight]) fails WeightOutside { .. }
+}
+
+test "a lopsided plate agrees with a count of small squares" {
+  outline = Outline(points([(0.0, 0.0), (40.0, 4.0), (34.0, 20.0), (12.0, 30.0), (2.0, 18.0)]))
+  var squares = List<Vector>()
+  for column in 0..400 {
+    for row in 0..300 {
+      middle = vec2(F64(column) + 0.5, F64(row) + 0.5) / 10.0
+      if outline.contains(Point.nearest(middle)) { squares.push(middle) }
+    }
+  }
+
+  count = F64(squares.size)
+  mean = vec2(squares.sum(square => square.x), squares.sum(square => square.y)) / count
+  body = Body(outline, 7.0, [])
+  expect (body.balance_point.mm() - mean).length() < 0.02
+  expect body.spread.is_near(squares.sum(square => (square - mean).length_squared()) / count, 0.3)
+}
