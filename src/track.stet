@@ -1,13 +1,16 @@
 // What rolling needs to know about each corner and edge of a body on a slope. Angles are in radians
 // and clockwise, which is the way that a body turns as it rolls to the right.
+import math { pi }
 import ./body { Body }
 import ./geometry { forward, leftward, next, previous, to_nanometers }
 import ./slope { Slope }
 
+pub type Sweep = F64 where 0.0 < it <= pi
+
 // A corner that the body turns on. Its *lean* runs from 0, with the edge before the corner on the
 // ledge, to `sweep`, with the edge after it there.
 pub data Pivot {
-  sweep: F64,
+  sweep: Sweep,
   first_tilt: F64,   // The body's tilt against the ledge, at a lean of 0.
   first_angle: F64,  // How far the balance point is past vertical, at a lean of 0.
   reach: F64,        // Millimeters from the corner to the balance point.

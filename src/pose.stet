@@ -1,0 +1,166 @@
+// Where a body is and how it's moving. A pose changes in just two ways, by turning on its corner
+// and by passing the contact to a neighbor, so the rules of rolling are enforced here.
+import math { tau }
+import ./geometry { next, previous, to_mm, to_nanometers }
+import ./track { Pivot, Track }
+
+pub table Way | sign: F64 {
+  left        | -1.0
+  right       | 1.0
+}
+
+pub type Amount = F64 where it >= 0.0
+
+pub type Pose {
+  pub readonly time: F64,    // In seconds.
+  pub readonly corner: Int,  // The one that touches the ledge.
+  pub readonly laps: Int,    // Whole turns, so that the tilt never jumps.
+  pub readonly place: Int,   // Nanometers from the ledge's left end to that corner.
+  pub readonly lean: Amount,
+  // The energy of motion, as the millimeters that it could lift the balance point.
+  pub readonly energy: Amount,
+  way: Way,
+}
+
+// A proposed turn on the corner, and the energy of motion at its end.
+pub data Swing { seconds: F64, angle: Amount, energy: Amount }
+
+// Angles that differ by less than this many radians differ only by rounding.
+const hair = 1e-9
+
+// The body hasn't turned past either of the edges beside its corner, which would put that edge's
+// far end below the ledge.
+pub spec fn is_clear_of_ledge(pose: Pose, track: Track) -> Bool {
+  0 <= pose.corner < track.pivots.size and pose.lean <= track.pivots[pose.corner].sweep
+}
+
+pub spec fn stays_put(before: Pose, after: Pose) -> Bool {
+  after.corner == before.corner and after.place == before.place
+}
+
+// Both poses have the same edge flat on the ledge, and they stand on its two ends, which are that
+// edge's length apart.
+pub spec fn share_edge(left: Pose, right: Pose, track: Track) -> Bool {
+  is_clear_of_ledge(left, track)
+    and (right.corner == left.corner + 1
+      or right.corner == 0 and left.corner == track.edges.size - 1)
+    and right.place - left.place == track.edges[left.corner].length
+    and left.lean == track.pivots[left.corner].sweep
+    and right.lean == 0.0
+}
+
+// The body held still at this tilt, with its balance point `start` millimeters along the ledge.
+pub fn Pose.held(track: Track, tilt: F64, start: F64) -> Pose {
+  claim is_clear_of_ledge(result, track)
+  claim result.energy == 0.0
+
+  first_tilt = track.pivots[0].first_tilt
+  laps = ((tilt - first_tilt) / tau).floor()
+  within_lap = tilt - laps * tau
+  corner = track.pivots.find_last_where(pivot => pivot.first_tilt <= within_lap) else 0
+  pivot = track.pivots[corner]
+
+  // A tilt that names an edge lays the body exactly on it.
+  rough = within_lap - pivot.first_tilt
+  lean = if rough < hair { 0.0 } else if rough < pivot.sweep - hair { rough } else { pivot.sweep }
+  ahead = pivot.reach * (pivot.first_angle + lean - track.slope.radians()).sin()
+  Pose {
+    time: 0.0,
+    corner,
+    laps: laps.to_int() else panic("a tilt is finite"),
+    place: to_nanometers(start - ahead),
+    lean,
+    energy: 0.0,
+    way: :right,
+  }
+}
+
+pub fn Pose.pivot(self, track: Track) -> Pivot { track.pivots[@corner] }
+
+// The body's tilt against the ledge, in radians.
+pub fn Pose.tilt(self, track: Track) -> F64 { @pivot(track).first_tilt + @lean + F64(@laps) * tau }
+
+// How far the balance point is past vertical, seen from the corner.
+pub fn Pose.angle(self, track: Track) -> F64 { @pivot(track).first_angle + @lean }
+
+// The way that the body is turning, or if it's still, the way that it's about to fall.
+pub fn Pose.heading(self, track: Track) -> Way {
+  if @energy > 0.0 { @way } else if @angle(track) < 0.0 { :left } else { :right }
+}
+
+// How far the body can turn that way before an edge lands.
+pub fn Pose.room(self, track: Track) -> F64 {
+  match @heading(track) {
+    :left => @lean
+    :right => @pivot(track).sweep - @lean
+  }
+}
+
+pub fn Pose.is_balanced(self, track: Track) -> Bool {
+  @energy == 0.0 and (@angle(track).abs() < hair or @pivot(track).reach == 0.0)
+}
+
+// The edge that's flat on the ledge, if there is one.
+pub fn Pose.flat_edge(self, track: Track) -> Int? {
+  if @lean == 0.0 { return previous(@corner, track.edges.size) }
+  if @lean == @pivot(track).sweep { @corner } else { none }
+}
+
+// Millimeters that the balance point is above the ledge's left end, measured vertically.
+pub fn Pose.height(self, track: Track) -> F64 {
+  @pivot(track).reach * @angle(track).cos() - to_mm(@place) * track.slope.radians().sin()
+}
+
+// Turns the body on its corner as far as the swing, the next edge and its energy allow. The swing
+// comes from a numerical method that can err either way, so it isn't trusted.
+pub fn Pose.turn(edit self, track: Track, swing: Swing) {
+  proved require is_clear_of_ledge(self, track)
+  claim is_clear_of_ledge(self, track)
+  claim stays_put(old self, self)
+
+  // Motion only comes from a fall of the balance point, and every rise is paid for.
+  claim @energy <= old @energy - track.pivots[@corner].rise(old @lean, @lean)
+    or (@lean == old @lean and @energy == 0.0)
+
+  pivot = @pivot(track)
+  way = @heading(track)
+  limit = if way == :left { 0.0 } else { pivot.sweep }
+  target = if swing.angle >= @room(track) { limit } else { @lean + way.sign * swing.angle }
+  lean = target.clamp(0.0, pivot.sweep)
+
+  budget = @energy - pivot.rise(@lean, lean)
+  @time += swing.seconds
+  @way = way
+  if budget >= 0.0 {
+    @lean = lean
+    @energy = min(swing.energy, budget)
+  } else {
+    @energy = 0.0  // It can't climb that far, so this is the top of its swing.
+  }
+}
+
+// Passes the contact to the other end of the edge that has just landed.
+pub fn Pose.hand_over(edit self, track: Track) {
+  proved require is_clear_of_ledge(self, track)
+  require @flat_edge(track) is not none
+  claim is_clear_of_ledge(self, track)
+  claim share_edge(old self, self, track) or share_edge(self, old self, track)
+  claim @energy <= old @energy
+
+  count = track.edges.size
+  edge = @flat_edge(track) else panic("an edge has landed")
+  if @lean == 0.0 {
+    if @corner == 0 { @laps -= 1 }
+    @corner = edge
+    @place -= track.edges[edge].length
+    @lean = track.pivots[edge].sweep
+  } else {
+    @corner = next(edge, count)
+    if @corner == 0 { @laps += 1 }
+    @place += track.edges[edge].length
+    @lean = 0.0
+  }
+
+  // In exact arithmetic the share is at most 1, but rounding could put it just above.
+  @energy = min(@energy * track.edges[edge].kept, @energy)
+}
