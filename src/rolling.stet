@@ -1,0 +1,162 @@
+// Rolls a body along the ledge until something ends the roll.
+import ./geometry { next, to_nanometers }
+import ./pose { Amount, Pose, Swing, Way, is_clear_of_ledge, share_edge, stays_put }
+import ./slope { is_above_edge }
+import ./track { Pivot, Track }
+
+const gravity = 9810.0  // Millimeters per second squared.
+
+// A body that's trapped on an edge has come to rest once it can't rock by this many radians, which
+// is about a twentieth of a degree. Without a cutoff, it would land infinitely often.
+const smallest_rock = 0.001
+
+// The most that one step of the simulation turns, in radians. Steps are also kept to this share of
+// the time that the body takes to topple.
+const step_size = 0.01
+
+// A pose is kept at least this often, in seconds and in radians.
+const frame_seconds = 1.0 / 60.0
+const frame_angle = 0.04
+
+pub data Conditions {
+  ledge: F64,       // Its length in millimeters.
+  start: F64,       // Millimeters from its left end to the balance point.
+  drag: Amount,     // How fast the turning dies away by itself, per second.
+  seconds: Amount,  // How long to watch.
+}
+
+pub type Outcome = rests(edge: Int) | balances | reaches_end(Way) | still_moving
+
+// Between one pose and the next, the body either turns on one corner or passes to a neighbor.
+pub type Roll { pub readonly poses: List<Pose>, pub readonly outcome: Outcome }
+
+pub type OffTheLedge {}
+
+pub fn roll(track: Track, conditions: Conditions, tilt: F64) -> Roll {
+  claim if succeeds { is_unbroken(result.poses, track) }
+  claim if succeeds and result.outcome is :rests(edge) {
+    result.poses[result.poses.size - 1].flat_edge(track) == edge
+      and is_above_edge(track.slope, track.body, edge)
+  }
+
+  ledge = to_nanometers(conditions.ledge)
+  var now = Pose.held(track, tilt, conditions.start)
+  if not 0 <= now.place <= ledge { fail OffTheLedge {} }
+
+  var poses: List<Pose> = [now]
+  loop {
+    invariant is_unbroken(poses, track) and is_clear_of_ledge(now, track)
+    invariant stays_put(poses[poses.size - 1], now)
+
+    if ending(now, track, ledge, conditions.seconds) is some(outcome) {
+      keep(edit poses, now, track)
+      return Roll { poses, outcome }
+    }
+
+    if now.room(track) == 0.0 {
+      keep(edit poses, now, track)
+      now.hand_over(track)
+      keep(edit poses, now, track)
+    } else {
+      now.turn(track, next_swing(now, track, conditions))
+      if is_frame_due(poses[poses.size - 1], now) { keep(edit poses, now, track) }
+    }
+  }
+}
+
+spec fn is_unbroken(poses: [Pose], track: Track) -> Bool {
+  poses.size > 0
+    and (every each in poses { is_clear_of_ledge(each, track) })
+    and every index in 1..poses.size { follows(poses[index - 1], poses[index], track) }
+}
+
+spec fn follows(before: Pose, after: Pose, track: Track) -> Bool {
+  stays_put(before, after) or share_edge(before, after, track) or share_edge(after, before, track)
+}
+
+fn keep(edit poses: List<Pose>, now: Pose, track: Track) {
+  proved require is_unbroken(poses, track) and is_clear_of_ledge(now, track)
+  proved require follows(poses[poses.size - 1], now, track)
+  claim is_unbroken(poses, track) and identical(poses[poses.size - 1], now)
+
+  poses.push(now)
+}
+
+fn is_frame_due(last: Pose, now: Pose) -> Bool {
+  is_turning_back = now.energy == 0.0 and now.lean != last.lean
+  is_turning_back
+    or now.time - last.time >= frame_seconds
+    or (now.lean - last.lean).abs() >= frame_angle
+}
+
+fn ending(now: Pose, track: Track, ledge: Int, seconds: F64) -> Outcome? {
+  claim if result is some(:rests(edge)) {
+    now.flat_edge(track) == edge and is_above_edge(track.slope, track.body, edge)
+  }
+
+  if now.flat_edge(track) is some(edge) {
+    length = track.edges[edge].length
+    if edge == now.corner and now.place + length > ledge { return :reaches_end(:right) }
+    if edge != now.corner and now.place - length < 0 { return :reaches_end(:left) }
+    if track.slope.stance(track.body, edge) != :tips and is_calm(now.energy, track, edge) {
+      return :rests(edge)
+    }
+  }
+
+  if now.is_balanced(track) { return :balances }
+  if now.time >= seconds { :still_moving } else { none }
+}
+
+// Whether this energy is too little to tip the body off the edge, or to rock it visibly.
+fn is_calm(energy: F64, track: Track, edge: Int) -> Bool {
+  left = track.pivots[edge]
+  right = track.pivots[next(edge, track.pivots.size)]
+  to_left = left.climb(left.sweep, max(left.sweep - smallest_rock, 0.0))
+  to_right = right.climb(0.0, min(smallest_rock, right.sweep))
+  energy == 0.0 or energy < min(to_left, to_right)
+}
+
+// One step of the equation of motion. It's cut short where an edge lands or the body turns back, so
+// the body only goes one way within it. Speeds and angles are measured along that way.
+fn next_swing(now: Pose, track: Track, conditions: Conditions) -> Swing {
+  pivot = now.pivot(track)
+  sign = now.heading(track).sign
+  room = now.room(track)
+  speed = (2.0 * gravity * now.energy / pivot.inertia).sqrt()
+  strongest_pull = gravity * pivot.reach / pivot.inertia
+  longest = min(frame_seconds, conditions.seconds - now.time)
+  seconds = min(longest, step_size / max(speed, strongest_pull.sqrt()))
+
+  halfway = now.angle(track) + sign * min(speed * seconds, room) / 2.0
+  pull = sign * strongest_pull * halfway.sin()
+  end_speed = speed_after(speed, pull, conditions.drag, seconds)
+  if end_speed >= 0.0 { return steady_swing(pivot, speed, end_speed, seconds, room) }
+  steady_swing(pivot, speed, 0.0, seconds * speed / (speed - end_speed), room)
+}
+
+// Exact for a constant pull, so that it stays stable however strong the drag is.
+fn speed_after(speed: F64, pull: F64, drag: F64, seconds: F64) -> F64 {
+  if drag == 0.0 { return speed + pull * seconds }
+  speed - (pull / drag - speed) * (-drag * seconds).expm1()
+}
+
+// A swing whose speed changes evenly, or the part of it that fits in `room`.
+fn steady_swing(pivot: Pivot, speed: F64, end_speed: F64, seconds: F64, room: F64) -> Swing {
+  angle = (speed + end_speed) / 2.0 * seconds
+  if angle <= room {
+    return Swing { seconds, angle, energy: energy_at(end_speed, pivot) }
+  }
+
+  share = room / angle
+  landing_speed = (speed * speed * (1.0 - share) + end_speed * end_speed * share).sqrt()
+  Swing {
+    seconds: 2.0 * room / (speed + landing_speed),
+    angle: room,
+    energy: energy_at(landing_speed, pivot),
+  }
+}
+
+fn energy_at(speed: F64, pivot: Pivot) -> Amount { pivot.inertia * speed * speed / (2.0 * gravity) }
+
+pub fn Roll.first(self) -> Pose { @poses[0] }
+pub fn Roll.last(self) -> Pose { @poses[@poses.size - 1] }

@@ -1,0 +1,78 @@
+import math { pi }
+import ./body { Body, Weight }
+import ./forms
+import ./geometry { to_mm }
+import ./outline { Outline }
+import ./samples { at, block, plain, weighted_toy }
+import ./slope { Slope }
+
+const usual = Conditions { ledge: 1000.0, start: 300.0, drag: 0.5, seconds: 30.0 }
+const no_drag = Conditions { ..usual, drag: 0.0 }
+
+test "a block laid on a stable edge or on the brink doesn't move" {
+  rolled = roll(plain(block(40.0, 40.0), each(0.0, 30.0, 45.0, -45.0)), usual, 0.0)
+  expect rolled.outcome == :rests(0) and rolled.last().time == 0.0
+}
+
+test "a square on its corner balances, and falls to the side that it's nudged to" {
+  square = plain(block(40.0, 40.0), 0.0)
+  expect roll(square, usual, pi / 4.0).outcome == :balances
+  expect roll(square, usual, pi / 4.0 - 1e-7).outcome == :rests(0)
+  expect roll(square, usual, pi / 4.0 + 1e-7).outcome == :rests(1)
+}
+
+test "a weighted toy rights itself" {
+  expect roll(weighted_toy(0.0), usual, each(-2.5, -1.0, 0.5, 3.0)).outcome == :rests(0)
+}
+
+test "a roll ends when the time is up" {
+  rolled = roll(weighted_toy(0.0), Conditions { ..usual, seconds: 0.75 }, 1.0)
+  expect rolled.outcome == :still_moving and rolled.last().time.is_near(0.75, 1e-12)
+}
+
+test "a shape can't start off the ledge" {
+  expect roll(
+    plain(block(40.0, 40.0), 0.0),
+    Conditions { ..usual, start: 0.0 },
+    -0.1,
+  ) fails OffTheLedge {}
+}
+
+test "a smooth wheel speeds up at two thirds of g sin(slope), down to the lower end" {
+  (slope, end) = each((5.0, Way.right), (-5.0, Way.left))
+  rolled = roll(plain(Outline(forms.wheel(400.0, 2000)), slope), no_drag, 0.0)
+  expect rolled.outcome == :reaches_end(end)
+  distance = to_mm(rolled.last().place - rolled.first().place).abs()
+  expected = (2.0 * distance / (2.0 / 3.0 * 9810.0 * 5.0.to_radians().sin())).sqrt()
+  expect (rolled.last().time / expected).is_near(1.0, 0.005)
+}
+
+test "drag holds a wheel to the speed at which it matches the pull" {
+  conditions = Conditions { ..usual, drag: 20.0, seconds: 5.0 }
+  rolled = roll(plain(Outline(forms.wheel(400.0, 2000)), 5.0), conditions, 0.0)
+  speed = 2.0 / 3.0 * 9810.0 * 5.0.to_radians().sin() / 20.0
+  distance = to_mm(rolled.last().place - rolled.first().place)
+  expect (distance / (speed * (5.0 - 1.0 / 20.0))).is_near(1.0, 0.005)
+}
+
+// Housner (1963): a slender block that's let go at a tilt lands after acosh(1 / (1 - tilt / a)) /
+// p.
+test "a tall block falls back in the time that Housner found" {
+  rolled = roll(plain(block(10.0, 200.0), 0.0), no_drag, 0.03)
+  landing = rolled.poses.first_where(each => each.lean == 0.0) else panic("it lands")
+  p = (3.0 * 9810.0 / (4.0 * 5.0.hypot(100.0))).sqrt()
+  expect (landing.time * p).is_near((1.0 / (1.0 - 0.03 / 0.05.atan())).acosh(), 0.002)
+}
+
+test "a weighted wheel rocks with the textbook period" {
+  weight = Weight { grams: 100.0, at: at(0.0, -20.0) }
+  track = Track(Body(Outline(forms.wheel(80.0, 2000)), 100.0, [weight]), Slope(0.0))
+  rolled = roll(track, Conditions { ..no_drag, seconds: 2.0 }, 0.1)
+  far_side = rolled.poses.min_by(each => each.tilt(track)) else panic("there are poses")
+
+  // The balance point is 10 mm below the center, and the inertia about the bottom is that of a disk
+  // (3/2 r²) and a point 20 mm up, in equal parts.
+  period = 2.0 * pi * ((1.5 * 1600.0 + 400.0) / 2.0 / (9810.0 * 10.0)).sqrt()
+  expect (far_side.time / (period / 2.0)).is_near(1.0, 0.005)
+  expect far_side.tilt(track).is_near(-0.1, 0.001)
+}
