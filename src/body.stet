@@ -14,17 +14,16 @@ pub type Body {
   pub readonly spread: F64,
 }
 
-pub type WeightOutside { pub at: Point }
-
 // A part of the body. Its center is measured from the outline's first corner, and its spread is
 // about its own center.
 data Part { grams: F64, center: Vector, spread: F64 }
 
 pub fn Body.new(take outline: Outline, plate_grams: Grams, take weights: List<Weight>) -> Body {
+  require weights.all(weight => outline.contains(weight.at))
+
   origin = outline.corners[0]
   var parts = triangles(outline, plate_grams)
   for weight in weights {
-    if not outline.contains(weight.at) { fail WeightOutside { at: weight.at } }
     parts.push(Part { grams: weight.grams, center: origin.toward(weight.at), spread: 0.0 })
   }
 

@@ -18,11 +18,6 @@ test "a hidden weight pulls the balance point toward it" {
   expect body.spread.is_near((100.0 * (4000.0 / 12.0 + 225.0) + 300.0 * 25.0) / 400.0, 1e-9)
 }
 
-test "a weight can't be hidden outside the outline" {
-  weight = Weight { grams: 1.0, at: at(61.0, 10.0) }
-  expect Body(block(60.0, 20.0), 100.0, [weight]) fails WeightOutside { .. }
-}
-
 test "a lopsided plate agrees with a count of small squares" {
   outline = Outline(points([(0.0, 0.0), (40.0, 4.0), (34.0, 20.0), (12.0, 30.0), (2.0, 18.0)]))
   var squares = List<Vector>()

@@ -1,0 +1,107 @@
+// Reads one shape of a scene file.
+import ./body { Body, Weight }
+import ./forms { CornerCount }
+import ./geometry { Point }
+import ./outline { Flaw, Outline }
+import ./words { Line, refuse_repeats }
+
+const default_grams = 100.0
+const default_corners = 72
+
+pub data Shape {
+  line: Int,
+  name: Text,
+  body: Body,
+  tilts: List<F64>,  // In degrees. The shape is rolled once from each.
+  traces: List<Point>,
+}
+
+// `heading` is the line that names the shape, and `lines` are those below it.
+pub fn read(heading: Line, lines: [Line]) -> Shape {
+  name = heading.some_values("NAME").join(" ")
+  refuse_repeats(lines, ["outline", "weight", "tilt", "trace"])
+  var drawing = List<Line>(), grams = default_grams
+  var tilts = List<F64>(), traces = List<Point>()
+  for line in lines {
+    match line.keyword {
+      "outline" | "wheel" | "egg" | "toy" => drawing.push(line)
+      "mass" => grams = line.to_positive(line.only_value("GRAMS"))
+      "tilt" => tilts += line.some_values("DEGREES ...").map(word => line.to_number(word))
+      "trace" => traces += line.to_points()
+      "weight" => {}  // These are read once the outline is known.
+      else => fail line.mistake(
+        "a shape has no `{line.keyword}`, only outline, wheel, egg, toy, mass, weight, tilt and trace"
+      )
+    }
+  }
+
+  if drawing.is_empty() {
+    fail heading.mistake("{name} needs an outline, a wheel, an egg or a toy")
+  }
+
+  outline = read_outline(drawing)
+  weights = lines.filter(line => line.keyword == "weight").map(line => read_weight(line, outline))
+  body = Body(outline, grams, weights)
+  if tilts.is_empty() { tilts.push(0.0) }
+  if traces.is_empty() { traces.push(farthest_corner(body)) }
+  Shape { line: heading.number, name, body, tilts, traces }
+}
+
+fn read_outline(lines: [Line]) -> Outline {
+  first = lines[0]
+  if lines.first_where(line => line.keyword != first.keyword) is some(other) {
+    fail other.mistake("a shape can't have both `{first.keyword}` and `{other.keyword}`")
+  }
+
+  if first.keyword != "outline" {
+    return Outline(read_form(first)) catch Flaw(_) {
+      fail first.mistake("the {first.keyword} is too small or thin to have that many corners")
+    }
+  }
+
+  points = lines.flat_map(line => line.to_points())
+  Outline(points) catch flaw {
+    match flaw {
+      :no_area => fail first.mistake("the outline needs three corners that aren't in a line")
+      :dent(point) => {
+        line = lines.first_where(line => line.to_points().has(point)) else first
+        fail line.mistake("the outline has a dent or crosses itself at {point}")
+      }
+    }
+  }
+}
+
+fn read_form(line: Line) -> List<Point> {
+  if line.keyword == "wheel" {
+    if line.values.size is not 1 | 2 { fail line.expected("DIAMETER [CORNERS]") }
+    return forms.wheel(line.to_positive(line.values[0]), read_corners(line, 1))
+  }
+
+  if line.values.size is not 2 | 3 { fail line.expected("WIDTH HEIGHT [CORNERS]") }
+  (width, height) = (line.to_positive(line.values[0]), line.to_positive(line.values[1]))
+  if line.keyword == "egg" { return forms.egg(width, height, read_corners(line, 2)) }
+  if height <= width { fail line.mistake("a toy has to be taller than it is wide") }
+  forms.toy(width, height, read_corners(line, 2))
+}
+
+fn read_corners(line: Line, position: Int) -> CornerCount {
+  word = line.values.get(position) else return default_corners
+  number = line.to_number(word)
+  if number < 3.0 or number != number.floor() {
+    fail line.mistake("the corners have to be a whole number, and at least 3")
+  }
+
+  number.to_int() else panic("a number in a scene is in range")
+}
+
+fn read_weight(line: Line, outline: Outline) -> Weight {
+  [grams, "at", point] = line.values else fail line.expected("GRAMS at X,Y")
+  weight = Weight { grams: line.to_positive(grams), at: line.to_point(point) }
+  if not outline.contains(weight.at) { fail line.mistake("{weight.at} is outside the outline") }
+  weight
+}
+
+fn farthest_corner(body: Body) -> Point {
+  body.outline.corners.max_by(corner => corner.toward(body.balance_point).length())
+    else panic("an outline has corners")
+}

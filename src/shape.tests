@@ -1,0 +1,69 @@
+import ./samples { at, block }
+import ./words { Mistake, read_lines }
+
+fn parse(text: Str) -> Shape {
+  lines = read_lines(text)
+  read(lines[0], lines[1..])
+}
+
+// The mistake in a shape whose lines begin at line 2.
+fn mistake(text: Str) -> Text {
+  _ = parse("shape Thing\n{text}") catch e { return "{e.line else 0}: {e.message}" }
+  "none"
+}
+
+test "reads every part of a shape" {
+  shape = parse("""
+    # A comment.
+    shape Brick #2  # Another.
+      outline 0,0 60,0
+      outline 60,20 0,20
+
+      mass 50
+      weight 150 at 10,10
+      tilt 10 -20.5
+      tilt 90
+      trace 1,2 -3,4
+    """)
+
+  expect shape.name == "Brick #2" and shape.line == 2
+  expect shape.body.outline.corners == block(60.0, 20.0).corners
+  expect shape.body.balance_point == at(15.0, 10.0)
+  expect shape.tilts == [10.0, -20.5, 90.0]
+  expect shape.traces == [at(1.0, 2.0), at(-3.0, 4.0)]
+}
+
+test "a shape starts upright, and traces its farthest corner" {
+  shape = parse("\u{feff}shape Toy\r\ntoy 60 96\r\n")
+  expect shape.tilts == [0.0] and shape.traces == [at(0.0, 66.0)]
+}
+
+expect parse("shape Hexagon\nwheel 80 6").body.outline.size() == 6
+expect parse("shape Egg\negg 60 84").body.outline.size() == 72
+expect parse("shape\nwheel 80") fails Mistake { line: 1, message: "expected `shape NAME`" }
+
+test "a mistake in an outline is named with its line" {
+  expect mistake("") == "1: Thing needs an outline, a wheel, an egg or a toy"
+  expect mistake("outline 0,0 4,0 4,4\noutline 2,1.5 0,4")
+    == "3: the outline has a dent or crosses itself at 2,1.5"
+  expect mistake("outline 0,0 4,0") == "2: the outline needs three corners that aren't in a line"
+  expect mistake("outline 0,0 4, 0") == "2: `4,` isn't a point, such as 10,-2.5"
+  expect mistake("wheel 8\negg 6 8") == "3: a shape can't have both `wheel` and `egg`"
+  expect mistake("wheel 8\nwheel 8") == "3: `wheel` is given twice"
+  expect mistake("wheel") == "2: expected `wheel DIAMETER [CORNERS]`"
+  expect mistake("egg 6") == "2: expected `egg WIDTH HEIGHT [CORNERS]`"
+  expect mistake("toy 6 6") == "2: a toy has to be taller than it is wide"
+  expect mistake("wheel 8 {each("2", "3.5")}")
+    == "2: the corners have to be a whole number, and at least 3"
+  expect mistake("wheel 0.001 5000")
+    == "2: the wheel is too small or thin to have that many corners"
+}
+
+test "a mistake in a number or a weight is named with its line" {
+  expect mistake("wheel 8\nweight 5 at 4,4") == "3: 4,4 is outside the outline"
+  expect mistake("wheel 8\nweight 5 0,0") == "3: expected `weight GRAMS at X,Y`"
+  expect mistake("wheel 8\nmass 1e-300") == "3: `1e-300` has to be at least 0.000001"
+  expect mistake("wheel 8\ntilt NaN") == "3: `NaN` isn't a number"
+  expect mistake("wheel 8\ntilt 1e7") == "3: `1e7` is outside -1000000 to 1000000"
+  expect mistake("wheel 8\ncolor red").starts_with("3: a shape has no `color`")
+}
