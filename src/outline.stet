@@ -138,3 +138,14 @@ pub fn Outline.contains(self, point: Point) -> Bool {
 
   true
 }
+
+// In millimeters.
+pub fn Outline.perimeter(self) -> F64 {
+  var total = 0.0
+  for index in 0..@size() {
+    (from, to) = @edge(index)
+    total += from.toward(to).length()
+  }
+
+  total
+}
