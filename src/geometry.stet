@@ -43,6 +43,10 @@ pub fn forward(from: Point, to: Point, point: Point) -> i128 {
   i128(to.x - from.x) * (point.x - from.x) + i128(to.y - from.y) * (point.y - from.y)
 }
 
+pub fn clockwise(vector: Vector, radians: F64) -> Vector {
+  vector.rotate(vec2(radians.cos(), -radians.sin()))
+}
+
 // The neighbors of a position in a ring of `count` corners.
 pub fn next(index: Int, count: Int) -> Int {
   if index + 1 == count { 0 } else { index + 1 }

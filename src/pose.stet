@@ -1,7 +1,8 @@
 // Where a body is and how it's moving. A pose changes in just two ways, by turning on its corner
 // and by passing the contact to a neighbor, so the rules of rolling are enforced here.
 import math { tau }
-import ./geometry { next, previous, to_mm, to_nanometers }
+import vectors { vec2 }
+import ./geometry { Point, Vector, clockwise, next, previous, to_mm, to_nanometers }
 import ./track { Pivot, Track }
 
 pub table Way | sign: F64 {
@@ -79,6 +80,12 @@ pub fn Pose.pivot(self, track: Track) -> Pivot { track.pivots[@corner] }
 
 // The body's tilt against the ledge, in radians.
 pub fn Pose.tilt(self, track: Track) -> F64 { @pivot(track).first_tilt + @lean + F64(@laps) * tau }
+
+// Where a point of the body is, in millimeters along the ledge and above it.
+pub fn Pose.locate(self, track: Track, point: Point) -> Vector {
+  arm = track.body.outline.corners[@corner].toward(point)
+  vec2(to_mm(@place), 0.0) + clockwise(arm, @tilt(track))
+}
 
 // How far the balance point is past vertical, seen from the corner.
 pub fn Pose.angle(self, track: Track) -> F64 { @pivot(track).first_angle + @lean }

@@ -160,3 +160,17 @@ fn energy_at(speed: F64, pivot: Pivot) -> Amount { pivot.inertia * speed * speed
 
 pub fn Roll.first(self) -> Pose { @poses[0] }
 pub fn Roll.last(self) -> Pose { @poses[@poses.size - 1] }
+
+// How many times the body turned back.
+pub fn Roll.reversals(self) -> Int {
+  var count = 0, last_sign = 0.0
+  for index in 1..@poses.size {
+    (before, after) = (@poses[index - 1], @poses[index])
+    if after.corner != before.corner or after.lean == before.lean { continue }
+    sign = (after.lean - before.lean).sign()
+    if sign == -last_sign { count += 1 }
+    last_sign = sign
+  }
+
+  count
+}

@@ -1,0 +1,121 @@
+// Puts an exhibit into words. Corners and edges are numbered from 1 here.
+import printf
+import unicode
+import ./exhibit { Exhibit, Run, Study }
+import ./geometry { Point }
+import ./rests { Rest }
+import ./track { Track }
+
+pub fn write(exhibit: Exhibit) -> Text {
+  var text = "{printf.replace_control_chars(exhibit.title)}\n{setting(exhibit)}\n"
+  for study in exhibit.studies {
+    text.add("\n{printf.replace_control_chars(study.name)}\n")
+    for line in details(study) { text.add("  {line}\n") }
+  }
+
+  text
+}
+
+pub fn setting(exhibit: Exhibit) -> Text {
+  length = "{number(exhibit.conditions.ledge, 6)} mm"
+  degrees = exhibit.slope.degrees
+  if degrees == 0.0 { return "A level ledge of {length}." }
+  side = if degrees > 0.0 { "right" } else { "left" }
+  "A ledge of {length} that falls {number(degrees.abs(), 6)}° to the {side}."
+}
+
+fn details(study: Study) -> List<Text> {
+  body = study.track.body
+  var lines: List<Text> = [
+    "{body.outline.size()} corners, with the balance point at {point(body.balance_point)}.",
+    "{count_rests(study)}{if study.rests.is_empty() { "." } else { ":" }}",
+  ]
+
+  if not study.rests.is_empty() {
+    for row in rest_table(study).lines() { lines.push("  {row}") }
+  }
+
+  for run in study.runs { lines.push("From {start(run)}: {outcome(run, study.track)}") }
+  lines
+}
+
+pub fn count_rests(study: Study) -> Text {
+  if study.rests.is_empty() { return "No resting place" }
+  study.rests.size.with_noun("resting place", "resting places")
+}
+
+// Neighboring edges that are alike share a row, so that a wheel takes one line.
+fn rest_table(study: Study) -> Text {
+  var rows: List<List<Text>> = [["edge", "from", "to", "tilt", "class", "height", "lift"]]
+  var first = 0
+  for index, rest in study.rests {
+    if study.rests.get(index + 1) is some(after) and is_alike(rest, after) { continue }
+    rows.push(rest_row(study.rests[first], rest, study.track))
+    first = index + 1
+  }
+
+  unicode.format_table(rows, [:left, :left, :left, :right, :left, :right, :right])
+}
+
+fn is_alike(rest: Rest, after: Rest) -> Bool {
+  after.edge == rest.edge + 1 and figures(rest) == figures(after)
+}
+
+fn figures(rest: Rest) -> List<Text> {
+  [rest.class.label, "{rest.height.to_fixed(2)} mm", "{rest.lift.to_fixed(2)} mm"]
+}
+
+fn rest_row(first: Rest, last: Rest, track: Track) -> List<Text> {
+  is_single = first.edge == last.edge
+  naming: List<Text> = [
+    if is_single { "{first.edge + 1}" } else { "{first.edge + 1}-{last.edge + 1}" },
+    point(track.body.outline.edge(first.edge).0),
+    point(track.body.outline.edge(last.edge).1),
+    if is_single { tilt(first.tilt) } else { "{tilt(first.tilt)} to {tilt(last.tilt)}" },
+  ]
+
+  naming + figures(first)
+}
+
+pub fn start(run: Run) -> Text { "a tilt of {number(run.tilt, 6)}°" }
+
+pub fn outcome(run: Run, track: Track) -> Text {
+  last = run.roll.last()
+  time = "{last.time.to_fixed(2)} s"
+  verdict = match run.roll.outcome {
+    :rests(edge) if last.time == 0.0 => return "stays at rest on edge {edge + 1}."
+    :rests(edge) => "rests on edge {edge + 1} at {tilt(track.tilt_on(edge))} after {time}"
+    :balances => return "balances on corner {last.corner + 1}, until anything touches it."
+    :reaches_end(way) => "reaches the {way.name} end after {time}"
+    :still_moving => "is still moving after {time}"
+  }
+
+  "{verdict}, {travel(run, track)}{rocking(run)}."
+}
+
+fn travel(run: Run, track: Track) -> Text {
+  point = track.body.balance_point
+  distance = run.roll.last().locate(track, point).x - run.roll.first().locate(track, point).x
+  amount = number(distance.abs(), 1)
+  if amount == "0" { return "where it began" }
+  "{amount} mm to the {if distance > 0.0 { "right" } else { "left" }}"
+}
+
+fn rocking(run: Run) -> Text {
+  match run.roll.reversals() {
+    0 => ""
+    1 => ", having rocked back once"
+    count => ", having rocked {count} times"
+  }
+}
+
+// From above -180° up to 180°.
+fn tilt(radians: F64) -> Text {
+  degrees = radians.to_degrees().round_to(2)
+  "{number(180.0 - (180.0 - degrees).floor_mod(360.0), 2)}°"
+}
+
+fn point(place: Point) -> Text { "{number(place.mm().x, 2)},{number(place.mm().y, 2)}" }
+
+// Has no trailing zeros. Adding 0 turns a negative zero into a plain one.
+pub fn number(value: F64, places: Int) -> Text { (value.round_to(places) + 0.0).without_exponent() }
