@@ -1,20 +1,22 @@
-// roll SCENE
+// roll SCENE PICTURE
 //
-// Rolls the shapes that a scene file describes, and prints what happened.
+// Rolls the shapes that a scene file describes, saves an animated SVG and prints what happened.
 import cli
 import io
 import system
 import ./exhibit { Exhibit }
+import ./picture
 import ./report
 import ./scene
 import ./words { Mistake }
 
-// Rolls convex shapes along a slope, and prints their resting places and outcomes.
+// Rolls convex shapes along a slope, prints their resting places and outcomes, and draws it all.
 data Options {
-  scene: cli.File,  // the ledge and the shapes, as README.md describes
+  scene: cli.File,    // the ledge and the shapes, as README.md describes
+  picture: cli.File,  // where to save the animated SVG
 }
 
-Options is cli.Cli { scene as "SCENE" }
+Options is cli.Cli { scene as "SCENE", picture as "PICTURE" }
 
 table Trouble | exit_code: u8 {
   bad_scene   | 1
@@ -24,16 +26,34 @@ table Trouble | exit_code: u8 {
 
 data Failure { trouble: Trouble, message: Text }
 
-fn load(file: cli.File) -> Exhibit {
-  text = io.read_text(file.path()) catch e { fail Failure { trouble: :bad_file, message: "{e}" } }
+fn load(options: Options) -> Exhibit {
+  name = options.scene.text()
+  text = io.read_text(options.scene.path()) catch e {
+    fail Failure { trouble: :bad_file, message: "{e}" }
+  }
+
   Exhibit(scene.read(text)) catch Mistake(mistake) {
-    place = if mistake.line is some(line) { "{file.text()}:{line}" } else { "{file.text()}" }
+    place = if mistake.line is some(line) { "{name}:{line}" } else { "{name}" }
     fail Failure { trouble: :bad_scene, message: "{place}: {mistake.message}" }
   }
 }
 
+fn save(exhibit: Exhibit, options: Options) {
+  path = options.picture.path()
+  {
+    if io.is_same_file(options.scene.path(), path) {
+      fail Failure { trouble: :bad_file, message: "the picture would overwrite the scene" }
+    }
+
+    io.save_or_print(path, add => add(picture.draw(exhibit)))
+  } catch io.Error(e) {
+    fail Failure { trouble: :lost_output, message: "{e}" }
+  }
+}
+
 fn run(options: Options) {
-  exhibit = load(options.scene)
+  exhibit = load(options)
+  save(exhibit, options)
   io.with_stdout(add => add(report.write(exhibit))) catch e {
     fail Failure { trouble: :lost_output, message: "the report is incomplete: {e}" }
   }

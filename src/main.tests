@@ -1,5 +1,5 @@
 // These tests run the real main on a simulated machine.
-import server/scenarios { CommandResult, run_command }
+import server/scenarios { CommandResult, check_all_or_nothing, read_file, run_command }
 
 const square = "shape Square\noutline 0,0 10,0 10,10 0,10\n"
 const dented = "shape Flag\noutline 0,0 4,0 4,4 2,1 0,4\n"
@@ -13,20 +13,36 @@ fn refusal(exit_code: Int, message: Str) -> CommandResult {
   CommandResult { exit_code, stderr: "roll: {message}\n" }
 }
 
-test "prints the report" with scenarios {
+test "prints the report, and saves the picture" with scenarios {
   with_tool(() => {
-    result = run_command("square")
+    result = run_command("square out.svg")
     expect result.exit_code == 0 and result.stderr == ""
     expect result.stdout.ends_with("From a tilt of 0°: stays at rest on edge 1.\n")
+    expect read_file("out.svg") is some(svg)
+      and svg.starts_with("<svg ")
+      and svg.ends_with("</svg>\n")
   })
 }
 
 test "each kind of trouble has its exit code" with scenarios {
   with_tool(() => {
-    expect run_command("dented")
+    expect run_command("dented out.svg")
       == refusal(1, "dented:2: the outline has a dent or crosses itself at 2,1")
-    expect run_command("empty") == refusal(1, "empty: there's no `shape` to roll")
-    expect run_command("x") == refusal(2, "\"x\": no such file or folder")
+    expect run_command("empty out.svg") == refusal(1, "empty: there's no `shape` to roll")
+    expect run_command("x out.svg") == refusal(2, "\"x\": no such file or folder")
     expect run_command("").exit_code == 2
+    expect read_file("out.svg") is none
+    expect run_command("square nowhere/out.svg").exit_code == 3
   })
+}
+
+test "the picture never replaces the scene" with scenarios {
+  with_tool(() => {
+    expect run_command("square ./square") == refusal(2, "the picture would overwrite the scene")
+    expect read_file("square") == square
+  })
+}
+
+test "whatever fails, the picture is whole or not there" with scenarios {
+  with_tool(() => check_all_or_nothing("square out.svg"))
 }

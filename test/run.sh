@@ -3,5 +3,5 @@
 set -eu
 
 printf 'slope 5\nshape Wheel\nwheel 80\n' > wheel.txt
-"$PROGRAM" wheel.txt > out
+"$PROGRAM" wheel.txt wheel.svg > out
 grep -q 'reaches the right end' out

@@ -1,0 +1,33 @@
+// Draws a body as it was outlined, in pixels, with its balance point at 0,0.
+import markup
+import vectors { vec2 }
+import ./body { Body }
+import ./geometry { Point, Vector }
+import ./svg { pairs, pixels }
+
+// `scale` is in pixels to the millimeter.
+pub fn spot(body: Body, point: Point, scale: F64) -> Vector {
+  on_screen(body.balance_point.toward(point), scale)
+}
+
+// On a screen, y points down.
+pub fn on_screen(mm: Vector, scale: F64) -> Vector { vec2(mm.x, -mm.y) * scale }
+
+pub fn outline(class: Str, body: Body, scale: F64) -> Html {
+  corners = body.outline.corners.map(corner => spot(body, corner, scale))
+  "<polygon class='{class}' points='{pairs(corners)}'/>\n"
+}
+
+pub fn dot(class: Str, center: Vector, radius: F64) -> Html {
+  "<circle class='{class}' cx='{pixels(center.x)}' cy='{pixels(center.y)}' r='{pixels(radius)}'/>\n"
+}
+
+// The usual mark for a center of gravity: a circle with two of its quarters filled.
+pub fn balance_mark() -> Html {
+  "<circle class='balance' r='4.5'/><path class='quarters' d='M0 -4.5V4.5A4.5 4.5 0 0 0 4.5 0H-4.5A4.5 4.5 0 0 1 0 -4.5'/>\n"
+}
+
+pub fn draw(body: Body, scale: F64) -> Html {
+  weights = body.weights.map(weight => dot("weight", spot(body, weight.at, scale), 6.0))
+  "{outline("body", body, scale)}{weights}{balance_mark()}"
+}

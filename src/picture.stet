@@ -1,0 +1,66 @@
+// Lays out the animated SVG: a heading, and then a card for each shape with a lane for each roll.
+import markup
+import ./exhibit { Exhibit, Run, Study }
+import ./report
+import ./stage { Drawing, View }
+import ./svg { label, pixels }
+
+const style: Html = embed "style.html"
+
+const width = 1400.0
+const margin = 24.0
+const padding = 18.0
+const heading_height = 104.0
+const card_width = width - 2.0 * margin
+const lanes_x = 250.0
+const caption_height = 30.0
+
+pub fn draw(exhibit: Exhibit) -> Text {
+  view = View(exhibit)
+  cards = stack(exhibit.studies.map(study => card(study, view)), padding)
+  height = pixels((heading_height + cards.height + margin).ceil())
+  page: Html = """
+    <svg xmlns='http://www.w3.org/2000/svg' viewBox='0 0 {pixels(width)} {height}' role='img'>
+    <title>{exhibit.title}</title>
+    {style}<rect class='paper' width='100%' height='100%'/>
+    {label("title", margin, 54.0, exhibit.title)}{label("setting", margin, 82.0, report.setting(exhibit))}
+    {moved(margin, heading_height, cards.content)}</svg>
+
+    """
+
+  page.xml()
+}
+
+fn card(study: Study, view: View) -> Drawing {
+  lanes = stack(study.runs.map(run => lane(study, run, view)), padding)
+  height = lanes.height + 2.0 * padding
+  content: Html = """
+    <rect class='card' width='{pixels(card_width)}' height='{pixels(height)}' rx='8'/>
+    {label("name", padding, padding + 17.0, study.name)}{moved(lanes_x, padding, lanes.content)}
+    """
+
+  Drawing { content, height }
+}
+
+fn lane(study: Study, run: Run, view: View) -> Drawing {
+  scene = view.draw(study, run.roll)
+  caption = "From {report.start(run)}, it {report.outcome(run, study.track)}"
+  Drawing {
+    content: "{label("outcome", 0.0, 15.0, caption)}{moved(0.0, caption_height, scene.content)}",
+    height: caption_height + scene.height,
+  }
+}
+
+fn stack(drawings: [Drawing], gap: F64) -> Drawing {
+  var parts = List<Html>(), y = 0.0
+  for drawing in drawings {
+    parts.push(moved(0.0, y, drawing.content))
+    y += drawing.height + gap
+  }
+
+  Drawing { content: Html.join(parts), height: y - gap }
+}
+
+fn moved(x: F64, y: F64, content: Html) -> Html {
+  "<g transform='translate({pixels(x)} {pixels(y)})'>\n{content}</g>\n"
+}

@@ -1,0 +1,122 @@
+// Draws one roll on its ledge.
+import markup
+import math { tau }
+import vectors { vec2 }
+import ./exhibit { Exhibit, Study }
+import ./figure { on_screen, spot }
+import ./geometry { Point, Vector, clockwise, to_mm }
+import ./pose { Pose }
+import ./rolling { Roll }
+import ./svg { Key, Timeline, degrees, pair, pixels }
+import ./track { Track }
+
+pub const width = 860.0
+const max_height = 420.0
+const ledge_thickness = 9.0
+
+// A box in the room, in millimeters from the ledge's left end.
+data Bounds { low: Vector, high: Vector }
+
+fn Bounds.include(edit self, point: Vector) {
+  @low = @low.min(point)
+  @high = @high.max(point)
+}
+
+// How an exhibit is shown. All of its stages share a scale and a clock, so they can be compared.
+pub type View {
+  pub readonly timeline: Timeline,
+  ledge: F64,     // In millimeters.
+  scale: F64,     // In pixels to the millimeter.
+  origin_x: F64,  // Pixels from a stage's left side to the ledge's left end.
+}
+
+pub fn View.new(exhibit: Exhibit) -> View {
+  ledge = exhibit.conditions.ledge
+  var left = 0.0, right = 0.0, tallest = 0.0, seconds = 0.0
+  for study in exhibit.studies {
+    for run in study.runs {
+      box = bounds(study, run.roll, ledge)
+      left = min(left, box.low.x)
+      right = max(right, box.high.x)
+      tallest = max(tallest, box.high.y - box.low.y)
+      seconds = max(seconds, run.roll.last().time)
+    }
+  }
+
+  scale = min(width / (right - left), max_height / tallest)
+  origin_x = (width - (right + left) * scale) / 2.0
+  View { timeline: Timeline { seconds }, ledge, scale, origin_x }
+}
+
+// Holds the ledge, and everywhere that the body and its traced points go.
+fn bounds(study: Study, roll: Roll, ledge: F64) -> Bounds {
+  slope = study.track.slope.radians()
+  var box = Bounds { low: vec2(0.0, 0.0), high: vec2(0.0, 0.0) }
+  box.include(clockwise(vec2(ledge, 0.0), slope))
+  points = outermost_corners(study.track) + study.traces
+  for pose in roll.poses {
+    for point in points {
+      box.include(clockwise(pose.locate(study.track, point), slope))
+    }
+  }
+
+  box
+}
+
+// Enough corners to stand for the outline, however many it has.
+fn outermost_corners(track: Track) -> List<Point> {
+  directions = 48
+  var corners = List.filled_by(directions, index => {
+    direction = clockwise(vec2(1.0, 0.0), tau * F64(index) / F64(directions))
+    track.body.outline.corners.max_by(corner => corner.mm().dot(direction))
+      else panic("an outline has corners")
+  })
+
+  corners.dedup()
+  corners
+}
+
+// A drawing whose top left is at 0,0.
+pub data Drawing { content: Html, height: F64 }
+
+pub fn View.draw(self, study: Study, roll: Roll) -> Drawing {
+  track = study.track
+  box = bounds(study, roll, @ledge)
+  origin = vec2(@origin_x, box.high.y * @scale)
+  content: Html = """
+    <g class='stage' transform='translate({pair(origin)}) rotate({degrees(track.slope.radians())})'>
+    <rect class='ledge' width='{pixels(@ledge * @scale)}' height='{pixels(ledge_thickness)}'/>
+    {@ghost(track, roll.first())}{@in_motion(track, roll, figure.draw(track.body, @scale))}</g>
+
+    """
+
+  Drawing { content, height: (box.high.y - box.low.y) * @scale + ledge_thickness }
+}
+
+fn View.ghost(self, track: Track, pose: Pose) -> Html {
+  center = on_screen(pose.locate(track, track.body.balance_point), @scale)
+  outline = figure.outline("ghost", track.body, @scale)
+  "<g transform='translate({pair(center)}) rotate({degrees(pose.tilt(track))})'>{outline}</g>\n"
+}
+
+// Brings the contact corner to 0,0, turns the body about it, and puts it at its place on the ledge.
+// Only the turn is interpolated. If the body's position were too, it would slide and sink between
+// one pose and the next.
+fn View.in_motion(self, track: Track, roll: Roll, content: Html) -> Html {
+  var corners = List<Key>(), tilts = List<Key>(), places = List<Key>()
+  for index, pose in roll.poses {
+    time = pose.time
+    if index == 0 or pose.corner != roll.poses[index - 1].corner {
+      corner = spot(track.body, track.body.outline.corners[pose.corner], @scale)
+      corners.push(Key { time, value: :point(-corner) })
+      places.push(Key { time, value: :length(to_mm(pose.place) * @scale) })
+    }
+
+    tilts.push(Key { time, value: :angle(pose.tilt(track)) })
+  }
+
+  tilts.dedup()
+  on_corner = @timeline.transform(:translate, :discrete, corners, content)
+  turned = @timeline.transform(:rotate, :linear, tilts, on_corner)
+  @timeline.transform(:translate, :discrete, places, turned)
+}
