@@ -2,6 +2,7 @@
 import markup
 import vectors { vec2 }
 import ./body { Body }
+import ./exhibit { Study }
 import ./geometry { Point, Vector }
 import ./svg { pairs, pixels }
 
@@ -22,12 +23,28 @@ pub fn dot(class: Str, center: Vector, radius: F64) -> Html {
   "<circle class='{class}' cx='{pixels(center.x)}' cy='{pixels(center.y)}' r='{pixels(radius)}'/>\n"
 }
 
+pub fn line(class: Str, from: Vector, to: Vector) -> Html {
+  "<polyline class='{class}' points='{pairs([from, to])}'/>\n"
+}
+
 // The usual mark for a center of gravity: a circle with two of its quarters filled.
 pub fn balance_mark() -> Html {
   "<circle class='balance' r='4.5'/><path class='quarters' d='M0 -4.5V4.5A4.5 4.5 0 0 0 4.5 0H-4.5A4.5 4.5 0 0 1 0 -4.5'/>\n"
 }
 
-pub fn draw(body: Body, scale: F64) -> Html {
+// The class that gives a traced point and its trail their color.
+pub fn ink(trace: Int) -> Text { "ink{trace % 4}" }
+
+// Each traced point is on a spoke, which shows a round body turning.
+fn pens(study: Study, scale: F64) -> List<Html> {
+  List.filled_by(study.traces.size, index => {
+    tip = spot(study.track.body, study.traces[index], scale)
+    "{line("spoke", vec2(0.0, 0.0), tip)}{dot("pen {ink(index)}", tip, 3.5)}"
+  })
+}
+
+pub fn draw(study: Study, scale: F64) -> Html {
+  body = study.track.body
   weights = body.weights.map(weight => dot("weight", spot(body, weight.at, scale), 6.0))
-  "{outline("body", body, scale)}{weights}{balance_mark()}"
+  "{outline("body", body, scale)}{weights}{pens(study, scale)}{balance_mark()}"
 }

@@ -7,7 +7,7 @@ import ./figure { on_screen, spot }
 import ./geometry { Point, Vector, clockwise, to_mm }
 import ./pose { Pose }
 import ./rolling { Roll }
-import ./svg { Key, Timeline, degrees, pair, pixels }
+import ./svg { Key, Mark, Timeline, degrees, pair, pixels }
 import ./track { Track }
 
 pub const width = 860.0
@@ -83,10 +83,11 @@ pub fn View.draw(self, study: Study, roll: Roll) -> Drawing {
   track = study.track
   box = bounds(study, roll, @ledge)
   origin = vec2(@origin_x, box.high.y * @scale)
+  body = @in_motion(track, roll, figure.draw(study, @scale))
   content: Html = """
     <g class='stage' transform='translate({pair(origin)}) rotate({degrees(track.slope.radians())})'>
     <rect class='ledge' width='{pixels(@ledge * @scale)}' height='{pixels(ledge_thickness)}'/>
-    {@ghost(track, roll.first())}{@in_motion(track, roll, figure.draw(track.body, @scale))}</g>
+    {@ghost(track, roll.first())}{@trails(study, roll)}{body}</g>
 
     """
 
@@ -97,6 +98,25 @@ fn View.ghost(self, track: Track, pose: Pose) -> Html {
   center = on_screen(pose.locate(track, track.body.balance_point), @scale)
   outline = figure.outline("ghost", track.body, @scale)
   "<g transform='translate({pair(center)}) rotate({degrees(pose.tilt(track))})'>{outline}</g>\n"
+}
+
+// The balance point's path, and then each traced point's.
+fn View.trails(self, study: Study, roll: Roll) -> List<Html> {
+  track = study.track
+  var trails: List<Html> = [@trail("trail of-balance", track, roll, track.body.balance_point)]
+  for index, point in study.traces {
+    trails.push(@trail("trail {figure.ink(index)}", track, roll, point))
+  }
+
+  trails
+}
+
+fn View.trail(self, class: Str, track: Track, roll: Roll, point: Point) -> Html {
+  marks = roll.poses.map(pose => {
+    Mark { time: pose.time, at: on_screen(pose.locate(track, point), @scale) }
+  })
+
+  @timeline.trail(class, marks)
 }
 
 // Brings the contact corner to 0,0, turns the body about it, and puts it at its place on the ledge.

@@ -6,9 +6,17 @@ text { font-family: "Helvetica Neue", Helvetica, Arial, sans-serif; font-size: 1
 .paper { fill: #f1ebdf }
 .card { fill: #fffdf8; stroke: #ddd3c0 }
 .ledge { fill: #a8845c }
-.body { fill: #f6dfae; fill-opacity: .8; stroke: #4a4238; stroke-width: 1; stroke-linejoin: round }
+.body { fill: #f6dfae; fill-opacity: .65; stroke: #4a4238; stroke-width: 1; stroke-linejoin: round }
 .ghost { fill: none; stroke: #a79e8d; stroke-dasharray: 3 3 }
 .weight { fill: #6b7280 }
 .balance { fill: #fff; stroke: #22201c }
 .quarters { fill: #22201c }
+.ink0 { color: #d1495b }
+.ink1 { color: #2a6fb0 }
+.ink2 { color: #8e5bb5 }
+.ink3 { color: #00898c }
+.of-balance { color: #22201c }
+.trail { fill: none; stroke: currentColor; stroke-width: 1.5; stroke-linejoin: round }
+.pen { fill: currentColor; stroke: #fff }
+.spoke { stroke: #4a4238; stroke-opacity: .35 }
 </style>

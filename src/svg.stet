@@ -37,6 +37,7 @@ pub type Pace = linear | discrete
 pub table Change | element: Str       | attributes: Str {
   translate      | "animateTransform" | "attributeName='transform' type='translate'"
   rotate         | "animateTransform" | "attributeName='transform' type='rotate'"
+  dash_offset    | "animate"          | "attributeName='stroke-dashoffset'"
 }
 
 // An element that animates its parent. The first and last keys are held through the pauses.
@@ -61,3 +62,42 @@ pub fn Timeline.transform(self, change: Change, pace: Pace, keys: [Key], content
   animation = @animate(change, pace, keys)
   "<g transform='{change}({keys[keys.size - 1].value.written()})'>\n{animation}{content}</g>\n"
 }
+
+// Where a pen is at a time of the roll.
+pub data Mark { time: F64, at: Vector }
+
+// A line that grows as its pen moves. It's drawn as one long dash, which slides into view.
+pub fn Timeline.trail(self, class: Str, marks: [Mark]) -> Html {
+  kept = thinned(marks)
+  var length = 0.0, drawn = List<F64>()
+  for index, mark in kept {
+    if index > 0 { length += (mark.at - kept[index - 1].at).length() }
+    drawn.push(length)
+  }
+
+  keys = List.filled_by(kept.size, index => {
+    Key { time: kept[index].time, value: :length(length - drawn[index]) }
+  })
+
+  animation = @animate(:dash_offset, :linear, keys)
+  dashes = "{pixels(length)} {pixels(length + 1.0)}"
+  points = pairs(kept.map(mark => mark.at))
+  "<polyline class='{class}' stroke-dasharray='{dashes}' points='{points}'>\n{animation}</polyline>\n"
+}
+
+// Leaves out moves that are too small to see. The mark before a larger move stays, or that move
+// would begin too early.
+pub fn thinned(marks: [Mark]) -> List<Mark> {
+  var kept = List<Mark>()
+  for index, mark in marks {
+    is_unseen = kept.last() is some(last)
+      and marks.get(index + 1) is some(next)
+      and is_close(mark, last)
+      and is_close(next, last)
+    if not is_unseen { kept.push(mark) }
+  }
+
+  kept
+}
+
+fn is_close(a: Mark, b: Mark) -> Bool { (a.at - b.at).length() < 0.5 }

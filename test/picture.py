@@ -1,6 +1,7 @@
 #!/usr/bin/env python3
 """Plays the built program's SVG as a browser would, and checks the rules on what a viewer sees."""
 import bisect
+import itertools
 import math
 import os
 import subprocess
@@ -67,6 +68,11 @@ class Stage:
         groups = [g for g in element.iter(SVG + "g") if g.find(SVG + "animateTransform") is not None]
         self.animations = [Animation(group.find(SVG + "animateTransform")) for group in groups]
         self.corners = points(groups[-1].find(SVG + "polygon[@class='body']"))
+        circles = groups[-1].findall(SVG + "circle")
+        pens = [circle for circle in circles if circle.get("class").startswith("pen")]
+        self.pens = [(0, 0)] + [(float(pen.get("cx")), float(pen.get("cy"))) for pen in pens]
+        lines = element.findall(SVG + "polyline")
+        self.trails = [line for line in lines if line.get("class").startswith("trail")]
 
     def place(self, time, shape):
         for animation in reversed(self.animations):
@@ -91,6 +97,24 @@ def check_rolling(stage):
         before = now
 
 
+def check_trails(stage):
+    """The end of the part of a trail that shows is at its pen."""
+    assert len(stage.trails) == len(stage.pens)
+    for trail, pen in zip(stage.trails, stage.pens):
+        line = points(trail)
+        lengths = [0, *itertools.accumulate(map(math.dist, line, line[1:]))]
+        dash = numbers(trail.get("stroke-dasharray"))[0]
+        offset = Animation(trail.find(SVG + "animate"))
+        for time in stage.moments():
+            shown = dash - offset.at(time)[0]
+            index = min(max(bisect.bisect_right(lengths, shown), 1), len(line) - 1)
+            (ax, ay), (bx, by) = line[index - 1], line[index]
+            share = (shown - lengths[index - 1]) / (lengths[index] - lengths[index - 1] or 1)
+            end = (ax + (bx - ax) * share, ay + (by - ay) * share)
+            gap = math.dist(end, stage.place(time, [pen])[0])
+            assert gap < 1, f"a trail is {gap} pixels from its pen at {time}"
+
+
 for slope in (0, 3, -25):
     with open("scene.txt", "w") as scene:
         scene.write(f"slope {slope}\ntime 6\n{SHAPES}")
@@ -100,3 +124,4 @@ for slope in (0, 3, -25):
     assert len(stages) == 7
     for stage in stages:
         check_rolling(stage)
+        check_trails(stage)
