@@ -1,7 +1,11 @@
 // Lays out the animated SVG: a heading, and then a card for each shape with a lane for each roll.
 import markup
+import vectors { vec2 }
 import ./exhibit { Exhibit, Run, Study }
+import ./figure
+import ./portrait
 import ./report
+import ./rests { Class }
 import ./stage { Drawing, View }
 import ./svg { label, pixels }
 
@@ -10,10 +14,11 @@ const style: Html = embed "style.html"
 const width = 1400.0
 const margin = 24.0
 const padding = 18.0
-const heading_height = 104.0
+const heading_height = 130.0
 const card_width = width - 2.0 * margin
 const lanes_x = 250.0
 const caption_height = 30.0
+const portrait_y = 54.0
 
 pub fn draw(exhibit: Exhibit) -> Text {
   view = View(exhibit)
@@ -24,19 +29,40 @@ pub fn draw(exhibit: Exhibit) -> Text {
     <title>{exhibit.title}</title>
     {style}<rect class='paper' width='100%' height='100%'/>
     {label("title", margin, 54.0, exhibit.title)}{label("setting", margin, 82.0, report.setting(exhibit))}
-    {moved(margin, heading_height, cards.content)}</svg>
+    {moved(margin, 108.0, legend())}{moved(margin, heading_height, cards.content)}</svg>
 
     """
 
   page.xml()
 }
 
+fn legend() -> Html {
+  var entries: List<(Html, Text)> = [
+    (figure.balance_mark(), "balance point"),
+    (figure.dot("weight", vec2(0.0, 0.0), 6.0), "hidden weight"),
+    (figure.dot("pen {figure.ink(0)}", vec2(0.0, 0.0), 3.5), "traced point"),
+    (stroke("ghost"), "starting position"),
+  ]
+
+  for class in Class.all {
+    entries.push((stroke("edge {class.name}"), "rest: {class.label}"))
+  }
+
+  Html.join(List.filled_by(entries.size, index => {
+    (symbol, meaning) = entries[index]
+    moved(10.0 + 136.0 * F64(index), 0.0, "{symbol}{label("note", 15.0, 4.0, meaning)}")
+  }))
+}
+
+fn stroke(class: Str) -> Html { figure.line(class, vec2(-8.0, 0.0), vec2(8.0, 0.0)) }
+
 fn card(study: Study, view: View) -> Drawing {
   lanes = stack(study.runs.map(run => lane(study, run, view)), padding)
-  height = lanes.height + 2.0 * padding
+  height = max(lanes.height + 2.0 * padding, portrait_y + portrait.height + 8.0)
   content: Html = """
     <rect class='card' width='{pixels(card_width)}' height='{pixels(height)}' rx='8'/>
-    {label("name", padding, padding + 17.0, study.name)}{moved(lanes_x, padding, lanes.content)}
+    {label("name", padding, 32.0, study.name)}{label("note", padding, 49.0, report.count_rests(study))}
+    {moved(padding, portrait_y, portrait.draw(study))}{moved(lanes_x, padding, lanes.content)}
     """
 
   Drawing { content, height }

@@ -19,4 +19,9 @@ text { font-family: "Helvetica Neue", Helvetica, Arial, sans-serif; font-size: 1
 .trail { fill: none; stroke: currentColor; stroke-width: 1.5; stroke-linejoin: round }
 .pen { fill: currentColor; stroke: #fff }
 .spoke { stroke: #4a4238; stroke-opacity: .35 }
+.firm { color: #2c8a4b }
+.delicate { color: #d98a00 }
+.brink { color: #b0309a }
+.edge { stroke: currentColor; stroke-width: 4; stroke-linecap: round }
+.number { font-size: 11px; font-weight: bold; fill: currentColor; text-anchor: middle }
 </style>
