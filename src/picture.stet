@@ -1,6 +1,7 @@
 // Lays out the animated SVG: a heading, and then a card for each shape with a lane for each roll.
 import markup
 import vectors { vec2 }
+import ./charts
 import ./exhibit { Exhibit, Run, Study }
 import ./figure
 import ./portrait
@@ -16,7 +17,8 @@ const margin = 24.0
 const padding = 18.0
 const heading_height = 130.0
 const card_width = width - 2.0 * margin
-const lanes_x = 250.0
+const lanes_x = 240.0
+const charts_x = card_width - padding - charts.width - lanes_x  // From a lane's left side.
 const caption_height = 30.0
 const portrait_y = 54.0
 
@@ -70,10 +72,12 @@ fn card(study: Study, view: View) -> Drawing {
 
 fn lane(study: Study, run: Run, view: View) -> Drawing {
   scene = view.draw(study, run.roll)
-  caption = "From {report.start(run)}, it {report.outcome(run, study.track)}"
+  caption =
+    label("outcome", 0.0, 15.0, "From {report.start(run)}, it {report.outcome(run, study.track)}")
+  graphs = moved(charts_x, caption_height - 6.0, charts.draw(study.track, run.roll, view.timeline))
   Drawing {
-    content: "{label("outcome", 0.0, 15.0, caption)}{moved(0.0, caption_height, scene.content)}",
-    height: caption_height + scene.height,
+    content: "{caption}{moved(0.0, caption_height, scene.content)}{graphs}",
+    height: caption_height + max(scene.height, charts.height),
   }
 }
 

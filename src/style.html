@@ -24,4 +24,8 @@ text { font-family: "Helvetica Neue", Helvetica, Arial, sans-serif; font-size: 1
 .brink { color: #b0309a }
 .edge { stroke: currentColor; stroke-width: 4; stroke-linecap: round }
 .number { font-size: 11px; font-weight: bold; fill: currentColor; text-anchor: middle }
+.end { text-anchor: end }
+.axis { stroke: #ddd3c0 }
+.preview { fill: none; stroke: #ddd3c0; stroke-linejoin: round }
+.plot { fill: none; stroke: #4a4238; stroke-width: 1.2; stroke-linejoin: round }
 </style>
