@@ -14,7 +14,7 @@ const plot_height = 42.0
 
 // A roll that never moved has nothing to chart.
 pub fn draw(track: Track, roll: Roll, timeline: Timeline) -> Html {
-  if roll.last().time == 0.0 { return "" }
+  if not roll.has_moved(track) { return "" }
 
   tilt = chart(
     roll,

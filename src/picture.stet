@@ -18,6 +18,7 @@ const padding = 18.0
 const heading_height = 130.0
 const card_width = width - 2.0 * margin
 const lanes_x = 240.0
+const lanes_y = 34.0  // Below the name, which may be long.
 const charts_x = card_width - padding - charts.width - lanes_x  // From a lane's left side.
 const caption_height = 30.0
 const portrait_y = 54.0
@@ -60,11 +61,11 @@ fn stroke(class: Str) -> Html { figure.line(class, vec2(-8.0, 0.0), vec2(8.0, 0.
 
 fn card(study: Study, view: View) -> Drawing {
   lanes = stack(study.runs.map(run => lane(study, run, view)), padding)
-  height = max(lanes.height + 2.0 * padding, portrait_y + portrait.height + 8.0)
+  height = max(lanes_y + lanes.height + padding, portrait_y + portrait.height + 8.0)
   content: Html = """
     <rect class='card' width='{pixels(card_width)}' height='{pixels(height)}' rx='8'/>
     {label("name", padding, 32.0, study.name)}{label("note", padding, 49.0, report.count_rests(study))}
-    {moved(padding, portrait_y, portrait.draw(study))}{moved(lanes_x, padding, lanes.content)}
+    {moved(padding, portrait_y, portrait.draw(study))}{moved(lanes_x, lanes_y, lanes.content)}
     """
 
   Drawing { content, height }

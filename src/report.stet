@@ -62,7 +62,8 @@ fn is_alike(rest: Rest, after: Rest) -> Bool {
 }
 
 fn figures(rest: Rest) -> List<Text> {
-  [rest.class.label, "{rest.height.to_fixed(2)} mm", "{rest.lift.to_fixed(2)} mm"]
+  lift = if rest.class != :brink and rest.lift < 0.01 { "<0.01" } else { rest.lift.to_fixed(2) }
+  [rest.class.label, "{rest.height.to_fixed(2)} mm", "{lift} mm"]
 }
 
 fn rest_row(first: Rest, last: Rest, track: Track) -> List<Text> {
@@ -83,14 +84,14 @@ pub fn outcome(run: Run, track: Track) -> Text {
   last = run.roll.last()
   time = "{last.time.to_fixed(2)} s"
   verdict = match run.roll.outcome {
-    :rests(edge) if last.time == 0.0 => return "stays at rest on edge {edge + 1}."
+    :rests(edge) if not run.roll.has_moved(track) => return "stays at rest on edge {edge + 1}."
     :rests(edge) => "rests on edge {edge + 1} at {tilt(track.tilt_on(edge))} after {time}"
     :balances => return "balances on corner {last.corner + 1}, until anything touches it."
     :reaches_end(way) => "reaches the {way.name} end after {time}"
     :still_moving => "is still moving after {time}"
   }
 
-  "{verdict}, {travel(run, track)}{rocking(run)}."
+  "{verdict}, {travel(run, track)}{rocking(run, track)}."
 }
 
 fn travel(run: Run, track: Track) -> Text {
@@ -101,8 +102,9 @@ fn travel(run: Run, track: Track) -> Text {
   "{amount} mm to the {if distance > 0.0 { "right" } else { "left" }}"
 }
 
-fn rocking(run: Run) -> Text {
-  match run.roll.reversals() {
+// Tremors of under a degree aren't counted.
+fn rocking(run: Run, track: Track) -> Text {
+  match run.roll.reversals(track, 1.0.to_radians()) {
     0 => ""
     1 => ", having rocked back once"
     count => ", having rocked {count} times"

@@ -17,7 +17,7 @@ test "lists the resting places, and each outcome" {
         4     0,20   0,0    -90°  firm   30.00 mm   1.62 mm
       From a tilt of 0°: stays at rest on edge 1.
       From a tilt of -30°: rests on edge 1 at 0° after 0.08 s, 9 mm to the right.
-      From a tilt of 80°: rests on edge 2 at 90° after 0.71 s, 5.4 mm to the right, having rocked 14 times.
+      From a tilt of 80°: rests on edge 2 at 90° after 0.71 s, 5.4 mm to the right, having rocked 7 times.
 
     """
 }
@@ -39,3 +39,10 @@ expect report_on("time 0.01\nshape Square\nwheel 80 4\ntilt 30")
 
 expect not report_on("title A\u{1b}[2J\nshape B\u{1b}[2J\nwheel 80 4").contains("\u{1b}")
 expect number(-0.001, 2) == "0"
+
+test "a tilt that's copied from the table of resting places stays at rest" {
+  expect report_on("shape Egg\negg 60 84").contains("  97.21°")
+  expect report_on("shape Egg\negg 60 84\ntilt 97.21").contains("stays at rest on edge 19.")
+}
+
+expect report_on("shape Wheel\nwheel 80 360").contains("<0.01 mm")

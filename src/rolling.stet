@@ -161,15 +161,25 @@ fn energy_at(speed: F64, pivot: Pivot) -> Amount { pivot.inertia * speed * speed
 pub fn Roll.first(self) -> Pose { @poses[0] }
 pub fn Roll.last(self) -> Pose { @poses[@poses.size - 1] }
 
-// How many times the body turned back.
-pub fn Roll.reversals(self) -> Int {
-  var count = 0, last_sign = 0.0
-  for index in 1..@poses.size {
-    (before, after) = (@poses[index - 1], @poses[index])
-    if after.corner != before.corner or after.lean == before.lean { continue }
-    sign = (after.lean - before.lean).sign()
-    if sign == -last_sign { count += 1 }
-    last_sign = sign
+// Whether the body ever turned visibly. A tilt that misses an edge only by the rounding of its
+// corners makes it move, but not by this much.
+pub fn Roll.has_moved(self, track: Track) -> Bool {
+  start = @first().tilt(track)
+  @poses.any(each => (each.tilt(track) - start).abs() >= smallest_rock)
+}
+
+// How many times the body turned back, after a swing of at least `least` radians, by as much again.
+pub fn Roll.reversals(self, track: Track, least: F64) -> Int {
+  var count = 0, sign = 0.0, farthest = @first().tilt(track)
+  for each in @poses {
+    change = each.tilt(track) - farthest
+    if change * sign > 0.0 {
+      farthest += change
+    } else if change.abs() >= least {
+      if sign != 0.0 { count += 1 }
+      sign = change.sign()
+      farthest += change
+    }
   }
 
   count

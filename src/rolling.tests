@@ -76,3 +76,12 @@ test "a weighted wheel rocks with the textbook period" {
   expect (far_side.time / (period / 2.0)).is_near(1.0, 0.005)
   expect far_side.tilt(track).is_near(-0.1, 0.001)
 }
+
+// A landing leaves 0.72 of the energy, so the swings are 16.4°, 10.7°, 7.3°, 5.1° and so on.
+test "only swings that are wide enough count as rocking" {
+  track = plain(block(20.0, 60.0), 0.0)
+  rolled = roll(track, no_drag, 10.0.to_radians())
+  expect rolled.reversals(track, 12.0.to_radians()) == 0
+  expect rolled.reversals(track, 7.0.to_radians()) == 2
+  expect rolled.reversals(track, 5.0.to_radians()) == 3
+}
