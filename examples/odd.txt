@@ -3,7 +3,8 @@ title Odd shapes on a steep ledge
 slope 14
 ledge 620
 start 120
-time 8
+drag 1.5
+slow 2
 
 shape Doorstop
   outline 0,0 80,0 80,10 20,44 0,40

@@ -8,7 +8,13 @@ import ./slope { Slope }
 import ./track { Track }
 import ./words { Mistake }
 
-pub data Exhibit { title: Text, slope: Slope, conditions: Conditions, studies: List<Study> }
+pub data Exhibit {
+  title: Text,
+  slope: Slope,
+  conditions: Conditions,
+  slowdown: F64,
+  studies: List<Study>,
+}
 
 pub data Study { name: Text, track: Track, traces: List<Point>, rests: List<Rest>, runs: List<Run> }
 
@@ -17,7 +23,13 @@ pub data Run { tilt: F64, roll: Roll }
 
 pub fn Exhibit.new(scene: Scene) -> Exhibit {
   studies = scene.shapes.map(shape => study(shape, scene.slope, scene.conditions))
-  Exhibit { title: scene.title, slope: scene.slope, conditions: scene.conditions, studies }
+  Exhibit {
+    title: scene.title,
+    slope: scene.slope,
+    conditions: scene.conditions,
+    slowdown: scene.slowdown,
+    studies,
+  }
 }
 
 fn study(shape: Shape, slope: Slope, conditions: Conditions) -> Study {

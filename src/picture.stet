@@ -31,12 +31,17 @@ pub fn draw(exhibit: Exhibit) -> Text {
     <svg xmlns='http://www.w3.org/2000/svg' viewBox='0 0 {pixels(width)} {height}' role='img'>
     <title>{exhibit.title}</title>
     {style}<rect class='paper' width='100%' height='100%'/>
-    {label("title", margin, 54.0, exhibit.title)}{label("setting", margin, 82.0, report.setting(exhibit))}
+    {label("title", margin, 54.0, exhibit.title)}{label("setting", margin, 82.0, subtitle(exhibit))}
     {moved(margin, 108.0, legend())}{moved(margin, heading_height, cards.content)}</svg>
 
     """
 
   page.xml()
+}
+
+fn subtitle(exhibit: Exhibit) -> Text {
+  if exhibit.slowdown == 1.0 { return report.setting(exhibit) }
+  "{report.setting(exhibit)} Each second takes {report.number(exhibit.slowdown, 6)} s to play."
 }
 
 fn legend() -> Html {

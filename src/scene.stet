@@ -9,7 +9,13 @@ const default_drag = 0.5
 const default_seconds = 20.0
 const default_laps = 3.0  // The ledge is long enough for this many turns of the largest shape.
 
-pub data Scene { title: Text, slope: Slope, conditions: Conditions, shapes: List<Shape> }
+pub data Scene {
+  title: Text,
+  slope: Slope,
+  conditions: Conditions,
+  slowdown: F64,  // How many seconds the picture takes to play one.
+  shapes: List<Shape>,
+}
 
 pub fn read(text: Str) -> Scene {
   lines = read_lines(text)
@@ -24,6 +30,7 @@ pub fn read(text: Str) -> Scene {
     title: settings.title,
     slope: Slope(settings.slope),
     conditions: Conditions { ledge, start, drag: settings.drag, seconds: settings.seconds },
+    slowdown: settings.slowdown,
     shapes,
   }
 }
@@ -35,6 +42,7 @@ data Settings {
   start: F64? = none,
   drag: F64 = default_drag,
   seconds: F64 = default_seconds,
+  slowdown: F64 = 1.0,
 }
 
 fn read_settings(lines: [Line]) -> Settings {
@@ -48,8 +56,9 @@ fn read_settings(lines: [Line]) -> Settings {
       "start" => settings.start = line.to_nonnegative(line.only_value("MILLIMETERS"))
       "drag" => settings.drag = line.to_nonnegative(line.only_value("RATE"))
       "time" => settings.seconds = line.to_positive(line.only_value("SECONDS"))
+      "slow" => settings.slowdown = line.to_positive(line.only_value("FACTOR"))
       else => fail line.mistake(
-        "the ledge has no `{line.keyword}`, only title, slope, ledge, start, drag and time"
+        "the ledge has no `{line.keyword}`, only title, slope, ledge, start, drag, time and slow"
       )
     }
   }

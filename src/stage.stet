@@ -45,7 +45,7 @@ pub fn View.new(exhibit: Exhibit) -> View {
 
   scale = min(width / (right - left), max_height / tallest)
   origin_x = (width - (right + left) * scale) / 2.0
-  View { timeline: Timeline { seconds }, ledge, scale, origin_x }
+  View { timeline: Timeline { seconds, slowdown: exhibit.slowdown }, ledge, scale, origin_x }
 }
 
 // Holds the ledge, and everywhere that the body and its traced points go.

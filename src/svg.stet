@@ -17,7 +17,7 @@ pub fn label(class: Str, x: F64, y: F64, text: Str) -> Html {
 }
 
 // `seconds` is the length of the longest roll.
-pub data Timeline { seconds: F64 }
+pub data Timeline { seconds: F64, slowdown: F64 = 1.0 }
 
 // The value that an attribute has at a time of the roll.
 pub data Key { time: F64, value: Value }
@@ -44,8 +44,8 @@ pub table Change | element: Str       | attributes: Str {
 fn Timeline.animate(self, change: Change, pace: Pace, keys: [Key]) -> Html {
   require keys.size > 0
 
-  cycle = opening_seconds + @seconds + closing_seconds
-  times = keys.map(key => number((opening_seconds + key.time) / cycle, 7)).join(";")
+  cycle = opening_seconds + @seconds * @slowdown + closing_seconds
+  times = keys.map(key => number((opening_seconds + key.time * @slowdown) / cycle, 7)).join(";")
   values = keys.map(key => key.value.written())
   held = "{values[0]};{values.join(";")};{values[values.size - 1]}"
   timing = "calcMode='{pace.name}' dur='{number(cycle, 3)}s' repeatCount='indefinite'"

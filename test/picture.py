@@ -117,7 +117,7 @@ def check_trails(stage):
 
 for slope in (0, 3, -25):
     with open("scene.txt", "w") as scene:
-        scene.write(f"slope {slope}\ntime 6\n{SHAPES}")
+        scene.write(f"slope {slope}\ntime 6\nslow 2\n{SHAPES}")
     subprocess.run([os.environ["PROGRAM"], "scene.txt", "out.svg"], check=True, capture_output=True)
     groups = ET.parse("out.svg").iter(SVG + "g")
     stages = [Stage(group) for group in groups if group.get("class") == "stage"]
