@@ -1,6 +1,6 @@
 // A shape as a rigid body: a plate of even thickness, with weights hidden in it.
 import vectors { vec2 }
-import ./geometry { Point, Vector, leftward }
+import ./geometry { Point, Vector, leftward, to_nanometers }
 import ./outline { Outline }
 
 pub type Grams = F64 where it > 0.0
@@ -28,8 +28,11 @@ pub fn Body.new(take outline: Outline, plate_grams: Grams, take weights: List<We
   }
 
   whole = combine(parts)
-  offset = Point.nearest(whole.center)
-  balance_point = Point { x: origin.x + offset.x, y: origin.y + offset.y }
+  balance_point = Point {
+    x: origin.x + to_nanometers(whole.center.x),
+    y: origin.y + to_nanometers(whole.center.y),
+  }
+
   Body { outline, weights, balance_point, spread: whole.spread }
 }
 

@@ -34,3 +34,8 @@ test "a lopsided plate agrees with a count of small squares" {
   expect (body.balance_point.mm() - mean).length() < 0.02
   expect body.spread.is_near(squares.sum(square => (square - mean).length_squared()) / count, 0.3)
 }
+
+test "the balance point may be over a kilometer from the first corner" {
+  outline = Outline(points([(-1e6, 0.0), (1e6, -30.0), (1e6, 30.0)]))
+  expect Body(outline, 1.0, []).balance_point == at(1e6 / 3.0, 0.0)
+}

@@ -18,3 +18,29 @@ test "slow motion stretches the roll, and not the pauses around it" {
   expect svg.count("dur='4.8s'") == svg.count("<animate")
   expect svg.contains("Each second takes 4 s to play.") and svg.contains("moving after 0.50 s")
 }
+
+table Extreme | word: Str {
+  zero        | "0"
+  tiny        | "0.001"
+  plain       | "45"
+  negative    | "-70"
+  huge        | "1000000"
+  lowest      | "-1000000"
+}
+
+test "extreme numbers give a picture or a mistake" (words: [Extreme; 11]) {
+  w = words.map(each => each.word)
+  text = """
+    time 0.02
+    slope {w[0]}
+    drag {w[1]}
+    shape Sliver
+    outline {w[2]},{w[3]} {w[4]},{w[5]} {w[6]},{w[7]}
+    mass {w[8]}
+    weight {w[9]} at {w[2]},{w[3]}
+    tilt {w[10]}
+    """
+
+  svg = picture_of(text) catch _ { return }
+  expect not svg.lower_ascii().contains("nan") and svg.count("inf") == 0
+}
