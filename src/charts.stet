@@ -29,7 +29,7 @@ pub fn draw(track: Track, roll: Roll, timeline: Timeline) -> Html {
     timeline,
     66.0,
     pose => pose.height(track) + pose.energy,
-    span => { "Energy lost: a fall of {number(span, 2)} mm" },
+    span => { "Energy as height, down {number(span, 2)} mm" },
   )
 
   end = label("note end", width, height, "{roll.last().time.to_fixed(2)} s")

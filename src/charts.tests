@@ -9,7 +9,7 @@ fn charts_of(tilt: Int) -> Text {
 // At 30°, the balance point is 30 sin 30° + 10 cos 30° = 23.66 mm up, and it ends at 10 mm.
 test "a brick that falls flat loses the drop of its balance point" {
   expect charts_of(30).contains("Tilt, over 30°")
-  expect charts_of(30).contains("Energy lost: a fall of 13.66 mm")
+  expect charts_of(30).contains("Energy as height, down 13.66 mm")
 }
 
 expect charts_of(0) == ""

@@ -109,6 +109,11 @@ pub fn Pose.is_balanced(self, track: Track) -> Bool {
 
 // The edge that's flat on the ledge, if there is one.
 pub fn Pose.flat_edge(self, track: Track) -> Int? {
+  claim if is_clear_of_ledge(self, track) and result is some(edge) {
+    (@corner == edge and @lean == track.pivots[edge].sweep)
+      or (@corner == (edge + 1) % track.edges.size and @lean == 0.0)
+  }
+
   if @lean == 0.0 { return previous(@corner, track.edges.size) }
   if @lean == @pivot(track).sweep { @corner } else { none }
 }

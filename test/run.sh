@@ -2,6 +2,23 @@
 # Runs the built program, $PROGRAM, in an empty folder.
 set -eu
 
-printf 'slope 5\nshape Wheel\nwheel 80\n' > wheel.txt
-"$PROGRAM" wheel.txt wheel.svg > out
-grep -q 'reaches the right end' out
+expect_text() {
+  grep -qF -- "$1" out || { echo "expected '$1', but got: $(cat out)"; exit 1; }
+}
+
+examples=$(dirname "$0")/../examples
+
+"$PROGRAM" "$examples/museum.txt" museum.svg > out
+expect_text 'From a tilt of 10°: rests on edge 21'
+expect_text 'From a tilt of 0°: reaches the right end'
+expect_text 'From a tilt of 110°: rests on edge 3'
+
+# The weighted wheel ends up uphill of where it began.
+"$PROGRAM" "$examples/odd.txt" odd.svg > out
+expect_text '59.8 mm to the left'
+
+# Far more corners than a drawing needs, each of which touches the ledge.
+printf 'slope 20\nshape Wheel\nwheel 1000 20000\n' > large.txt
+"$PROGRAM" large.txt large.svg > out
+expect_text '20000 corners'
+expect_text 'reaches the right end'
