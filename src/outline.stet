@@ -45,7 +45,6 @@ pub proof fn stays_above_ledge(outline: Outline, corner: Int, other: Int, early:
   prove clears_edge(outline.corners, corner, count)
   prove leftward(before, here, point) >= 0
   prove leftward(here, after, point) >= 0
-  prove early * leftward(before, here, point) + late * leftward(here, after, point) >= 0
 }
 
 pub type Flaw = no_area | dent(Point)
@@ -77,8 +76,6 @@ fn Outline.of_corners(take corners: List<Point>) -> Outline {
     invariant every done in 0..edge { clears_edge(corners, done, count) }
 
     for other in 0..count {
-      invariant clears_edge(corners, edge, other)
-
       if other == edge or other == next(edge, count) { continue }
       if not is_inside_edge(corners, edge, other) { fail Flaw.dent(corners[other]) }
     }

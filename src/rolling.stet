@@ -45,6 +45,7 @@ pub fn roll(track: Track, conditions: Conditions, tilt: F64) -> Roll {
 
   var poses: List<Pose> = [now]
   loop {
+    // The poses that weren't kept only turned on the last kept corner, so the record has no gap.
     invariant is_unbroken(poses, track) and is_clear_of_ledge(now, track)
     invariant stays_put(poses[poses.size - 1], now)
 
