@@ -18,3 +18,20 @@
 5. Contact passes between neighboring corners without skipping any.
 6. An outline with a dent is refused, and never quietly rolled as some other shape.
 7. The picture shows the roll that was worked out, and keeps these rules between its frames too.
+
+## Other rules
+- The ledge grips perfectly on any slope, and holds the shape down where a real one would hop.
+- A squat shape that would bounce back from a landing stops dead, and then stays or topples.
+- A shape that's trapped on an edge is at rest once it can't rock by a twentieth of a degree.
+- A shape that's let go within a billionth of a radian of balancing on a corner stays there.
+- A roll reaches an end of the ledge when an edge lands with a corner beyond it. The shape is left
+  there in the picture, and doesn't fall.
+- A shape whose contact corner would start off the ledge is a mistake in the scene.
+- A repeated point, or one along a straight edge, isn't a corner and gets no number.
+- A weight has to be inside its outline or on it, but a traced point may be anywhere.
+- A toy always has an odd number of corners, so an even number is raised by one.
+- A curve is rolled as the polygon that stands for it, so one smooth resting position often shows as
+  a few neighboring edges, of which only the lowest can be firm.
+- Neighboring resting edges with the same class, height and lift share a row of the report.
+- "Having rocked" counts the times that a shape turned back by a degree or more.
+- The picture replaces any file of its name, apart from the scene itself.
