@@ -34,7 +34,7 @@ Lengths are in millimeters, masses in grams and angles in degrees. In an outline
 | `slope DEGREES` | how steeply it falls to the right, or if negative, to the left | 0 |
 | `ledge MM` | its length | 3 turns of the largest shape |
 | `start MM` | from its left end to each balance point | a quarter of the way down, or the middle if it's level |
-| `drag RATE` | how fast turning dies away, per second, besides what each landing costs | 0.5 |
+| `drag RATE` | how fast turning dies away, per second, besides what each landing costs | 0.8 |
 | `time SECONDS` | how long to watch | 20 |
 | `slow FACTOR` | plays the picture that many times slower | 1 |
 

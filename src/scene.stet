@@ -5,7 +5,7 @@ import ./slope { Degrees, Slope }
 import ./words { Line, Mistake, read_lines, refuse_repeats }
 
 const default_title = "How odd shapes roll"
-const default_drag = 0.5
+const default_drag = 0.8
 const default_seconds = 20.0
 const default_laps = 3.0  // The ledge is long enough for this many turns of the largest shape.
 

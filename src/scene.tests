@@ -17,7 +17,7 @@ test "reads the ledge's settings, and each shape" {
 test "by default, the ledge fits the largest shape, and most of it is downhill" {
   (slope, start) = each((0, 60.0), (5, 30.0), (-5, 90.0))
   scene = read("slope {slope}\nshape Bead\nwheel 1\n{square}")
-  expect scene.conditions == Conditions { ledge: 120.0, start, drag: 0.5, seconds: 20.0 }
+  expect scene.conditions == Conditions { ledge: 120.0, start, drag: 0.8, seconds: 20.0 }
 }
 
 test "a mistake in the settings is named with its line" {
