@@ -66,7 +66,7 @@ when the time is up. Its energy is charted as the height that it could lift the 
 ## What's proved, and what's tested
 
 Proved, for every roll that's worked out:
-- **No dents.** An outline that's rolled is convex, and no convex list of corners is refused.
+- **No dents.** An outline that's rolled is convex.
 - **No slipping or skipping.** From each pose to the next, the shape either keeps its corner in the
   same place, or has an edge flat on the ledge and passes to that edge's other end, the edge's length
   away.
@@ -83,6 +83,6 @@ Only tested:
   each corner and the rise in a turn. Generated shapes are checked against the rules in the room's
   own coordinates.
 - The timing, against textbook results for wheels and rocking blocks, and that a shape settles.
-- The classes, reading a scene (including which points count as corners), and the report.
+- The classes, reading a scene (including finding an outline's corners and direction), and the report.
 - The picture. test/picture.py plays the SVG, and checks at and between its frames that no shape
   slips, sinks or floats, and that each trail ends at its point.
