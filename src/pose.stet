@@ -90,9 +90,13 @@ pub fn Pose.locate(self, track: Track, point: Point) -> Vector {
 // How far the balance point is past vertical, seen from the corner.
 pub fn Pose.angle(self, track: Track) -> F64 { @pivot(track).first_angle + @lean }
 
+// Positive if gravity turns the body to the right. The angle's own sign won't do, since rounding
+// can put the balance point just outside a sliver, and on a steep ledge the angle then passes 180°.
+fn Pose.pull(self, track: Track) -> F64 { @angle(track).sin() }
+
 // The way that the body is turning, or if it's still, the way that it's about to fall.
 pub fn Pose.heading(self, track: Track) -> Way {
-  if @energy > 0.0 { @way } else if @angle(track) < 0.0 { :left } else { :right }
+  if @energy > 0.0 { @way } else if @pull(track) < 0.0 { :left } else { :right }
 }
 
 // How far the body can turn that way before an edge lands.
@@ -104,7 +108,7 @@ pub fn Pose.room(self, track: Track) -> F64 {
 }
 
 pub fn Pose.is_balanced(self, track: Track) -> Bool {
-  @energy == 0.0 and (@angle(track).abs() < hair or @pivot(track).reach == 0.0)
+  @energy == 0.0 and (@pull(track).abs() < hair or @pivot(track).reach == 0.0)
 }
 
 // The edge that's flat on the ledge, if there is one.

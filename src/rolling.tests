@@ -3,7 +3,7 @@ import ./body { Body, Weight }
 import ./forms
 import ./geometry { to_mm }
 import ./outline { Outline }
-import ./samples { at, block, plain, weighted_toy }
+import ./samples { at, block, plain, points, weighted_toy }
 import ./slope { Slope }
 
 const usual = Conditions { ledge: 1000.0, start: 300.0, drag: 0.5, seconds: 30.0 }
@@ -84,4 +84,12 @@ test "only swings that are wide enough count as rocking" {
   expect rolled.reversals(track, 12.0.to_radians()) == 0
   expect rolled.reversals(track, 7.0.to_radians()) == 2
   expect rolled.reversals(track, 5.0.to_radians()) == 3
+}
+
+test "a roll ends even if rounding has put the balance point outside the outline" {
+  outline = Outline(points([(0.000002, -50.0), (0.0, 0.000001), (0.0, 24.904)]))
+  body = Body(outline, 0.000001, [Weight { grams: 50.0, at: at(0.000002, -50.0) }])
+  expect not outline.contains(body.balance_point)
+  rolled = roll(Track(body, Slope(89.999999)), Conditions { ..no_drag, seconds: 0.3 }, 0.0)
+  expect rolled.last().time > 0.1
 }
