@@ -50,7 +50,8 @@ Lengths are in millimeters, masses in grams and angles in degrees. In an outline
 | `trace X,Y ...` | points to follow, besides the balance point | the farthest corner |
 
 Numbers are read to six decimal places, and can be up to a million either way. An outline of 20,000
-corners takes a second or two, and one of 100,000 about half a minute.
+corners takes a second or two, and one of 100,000 about half a minute. The picture grows with the
+motion in it: the examples are under a megabyte, but an hour of rocking is over a hundred.
 
 ## The results
 
