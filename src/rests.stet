@@ -1,6 +1,6 @@
 // Lists a body's resting places, and says how safe each one is.
 import ./geometry { next, previous }
-import ./slope { is_above_edge }
+import ./slope { is_above_edge, is_above_end }
 import ./track { Pivot, Track }
 
 pub table Class | label: Str {
@@ -31,6 +31,11 @@ pub fn find(track: Track) -> List<Rest> {
 
   claim every edge in 0..track.edges.size {
     if is_above_edge(track.slope, track.body, edge) { result.any(rest => rest.edge == edge) }
+  }
+
+  claim every rest in result {
+    (rest.class == :brink) == is_above_end(track.slope, track.body, rest.edge)
+      and (rest.class == :brink or (rest.class == :firm) == (rest.lift >= 0.02 * rest.height))
   }
 
   rightward = track.pivots.map(pivot => hill(pivot, 0.0, pivot.sweep))

@@ -30,6 +30,7 @@ pub type Stance = stable | brink | tips
 pub fn Slope.stance(self, body: Body, edge: Int) -> Stance {
   require 0 <= edge < body.outline.corners.size
   claim (result != :tips) == is_above_edge(self, body, edge)
+  claim (result == :brink) == is_above_end(self, body, edge)
 
   (left, right) = body.outline.edge(edge)
   @stance_between(left, right, body.balance_point)
@@ -59,6 +60,19 @@ pub spec fn is_above_edge(slope: Slope, body: Body, edge: Int) -> Bool {
   horizontal(slope, left, right, left)
     <= horizontal(slope, left, right, body.balance_point)
     <= horizontal(slope, left, right, right)
+}
+
+// With the body lying on this edge, its balance point is exactly above one of the edge's ends.
+pub spec fn is_above_end(slope: Slope, body: Body, edge: Int) -> Bool {
+  require 0 <= edge < body.outline.corners.size
+
+  corners = body.outline.corners
+  left = corners[edge]
+  right = corners[if edge == corners.size - 1 { 0 } else { edge + 1 }]
+  middle = horizontal(slope, left, right, body.balance_point)
+  is_above_edge(slope, body, edge)
+    and (middle == horizontal(slope, left, right, left)
+      or middle == horizontal(slope, left, right, right))
 }
 
 // How far to the right a point of the body is in the room, up to a scale and a shift, when the edge

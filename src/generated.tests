@@ -1,0 +1,71 @@
+// Generated shapes, and where their points are. A pose is rebuilt in the room's coordinates from
+// its tilt, corner and place alone, so nothing here relies on the track's angles or heights.
+import vectors { vec2 }
+import ./body { Body, Weight }
+import ./geometry { Point, Vector, to_mm }
+import ./outline { Outline }
+import ./pose { Pose }
+import ./samples { at }
+import ./slope { Slope }
+import ./track { Track }
+
+pub type Bearing = Int where 0 <= it < 72
+pub type Millimeters = Int where 1 <= it <= 200
+pub type Percent = Int where 0 <= it <= 100
+pub type Incline = Int where -89 <= it <= 89
+pub type Tilt = Int where -400 <= it <= 400
+
+pub table Drag | rate: F64 {
+  absent       | 0.0
+  light        | 0.5
+  heavy        | 1000.0
+}
+
+// Corners on an ellipse, with a weight part of the way to the first of them.
+pub data Sample {
+  bearings: (Bearing, Bearing, Bearing),
+  more_bearings: List<Bearing>,
+  width: Millimeters,
+  height: Millimeters,
+  weight: u16,
+  offset: Percent,
+  slope: Incline,
+}
+
+pub fn Sample.track(self) -> Track {
+  // The first three are spread so that they can't coincide.
+  (a, b, c) = @bearings
+  var bearings = @more_bearings + [a / 3, 24 + b / 3, 48 + c / 3]
+  bearings.sort()
+  corners = bearings.map(bearing => {
+    angle = F64(bearing * 5).to_radians()
+    at(F64(@width) * angle.cos(), F64(@height) * angle.sin())
+  })
+
+  outline = Outline(corners)
+  middle = Body(outline, 1.0, []).balance_point.mm()
+  spot = Point.nearest(middle.mix(corners[0].mm(), F64(@offset) / 101.0))
+  weight = Weight { grams: F64(@weight) + 0.001, at: spot }
+  Track(Body(outline, 100.0, [weight]), Slope(F64(@slope)))
+}
+
+pub fn clockwise(vector: Vector, angle: F64) -> Vector {
+  vec2(
+    vector.x * angle.cos() + vector.y * angle.sin(),
+    vector.y * angle.cos() - vector.x * angle.sin(),
+  )
+}
+
+// Along the ledge, and above it.
+pub fn on_ledge(track: Track, pose: Pose, point: Point) -> Vector {
+  contact = track.body.outline.corners[pose.corner]
+  vec2(to_mm(pose.place), 0.0) + clockwise(point.mm() - contact.mm(), pose.tilt(track))
+}
+
+pub fn in_room(track: Track, pose: Pose, point: Point) -> Vector {
+  clockwise(on_ledge(track, pose, point), track.slope.degrees.to_radians())
+}
+
+pub fn total_energy(track: Track, pose: Pose) -> F64 {
+  in_room(track, pose, track.body.balance_point).y + pose.energy
+}
