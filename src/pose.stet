@@ -23,11 +23,14 @@ pub type Pose {
   way: Way,
 }
 
-// A proposed turn on the corner, and the energy of motion at its end.
-pub data Swing { seconds: F64, angle: Amount, energy: Amount }
+// A proposed turn on the corner. `resistance` is the energy that the drag takes for each radian.
+pub data Swing { seconds: Amount, angle: Amount, resistance: Amount }
 
 // Angles that differ by less than this many radians differ only by rounding.
 const hair = 1e-9
+
+// The top of a swing is found to within this many radians.
+pub const finest_angle = 1e-12
 
 // The body hasn't turned past either of the edges beside its corner, which would put that edge's
 // far end below the ledge.
@@ -48,6 +51,14 @@ pub spec fn share_edge(left: Pose, right: Pose, track: Track) -> Bool {
     and right.place - left.place == track.edges[left.corner].length
     and left.lean == track.pivots[left.corner].sweep
     and right.lean == 0.0
+}
+
+// The energy of motion that a body has at another lean if it loses none on the way: what it had,
+// plus the fall of its balance point or less its rise.
+spec fn spare_energy(from: Pose, pivot: Pivot, lean: F64) -> F64 {
+  opaque
+
+  from.energy - pivot.rise(from.lean, lean)
 }
 
 // The body held still at this tilt, with its balance point `start` millimeters along the ledge.
@@ -128,14 +139,14 @@ pub fn Pose.height(self, track: Track) -> F64 {
 }
 
 // Turns the body on its corner as far as the swing, the next edge and its energy allow. The swing
-// comes from a numerical method that can err either way, so it isn't trusted.
+// comes from a numerical method that can err either way, so the energy isn't taken from it.
 pub fn Pose.turn(edit self, track: Track, swing: Swing) {
   proved require is_clear_of_ledge(self, track)
   claim is_clear_of_ledge(self, track)
   claim stays_put(old self, self)
 
   // Motion only comes from a fall of the balance point, and every rise is paid for.
-  claim @energy <= old @energy - track.pivots[@corner].rise(old @lean, @lean)
+  claim @energy <= spare_energy(old self, track.pivots[@corner], @lean)
     or (@lean == old @lean and @energy == 0.0)
 
   pivot = @pivot(track)
@@ -144,15 +155,43 @@ pub fn Pose.turn(edit self, track: Track, swing: Swing) {
   target = if swing.angle >= @room(track) { limit } else { @lean + way.sign * swing.angle }
   lean = target.clamp(0.0, pivot.sweep)
 
-  budget = @energy - pivot.rise(@lean, lean)
+  energy = @energy_at(pivot, swing, lean)
   @time += swing.seconds
   @way = way
-  if budget >= 0.0 {
+  if energy >= 0.0 {
     @lean = lean
-    @energy = min(swing.energy, budget)
+    @energy = energy
   } else {
-    @energy = 0.0  // It can't climb that far, so this is the top of its swing.
+    @lean = @top_of_swing(pivot, swing, lean)
+    @energy = 0.0
   }
+}
+
+// The energy of motion that would be left at this lean. It's negative if the body can't get there.
+fn Pose.energy_at(self, pivot: Pivot, swing: Swing, lean: F64) -> F64 {
+  claim if result >= 0.0 { result <= spare_energy(self, pivot, lean) }
+
+  cost: Amount = swing.resistance * (lean - @lean).abs()
+  @energy - pivot.rise(@lean, lean) - cost
+}
+
+// Where the energy runs out, on the way to a lean that's too far. To stop any sooner would throw
+// energy away, and that adds up over thousands of swings.
+fn Pose.top_of_swing(self, pivot: Pivot, swing: Swing, too_far: Amount) -> Amount {
+  proved require @lean <= pivot.sweep and too_far <= pivot.sweep
+  claim result <= pivot.sweep
+  claim identical(result, @lean) or spare_energy(self, pivot, result) >= 0.0
+
+  var reached = @lean, beyond = too_far
+  while (beyond - reached).abs() > finest_angle {
+    invariant reached <= pivot.sweep and beyond <= pivot.sweep
+    invariant identical(reached, @lean) or spare_energy(self, pivot, reached) >= 0.0
+
+    middle = ((reached + beyond) / 2.0).clamp(0.0, pivot.sweep)
+    if @energy_at(pivot, swing, middle) >= 0.0 { reached = middle } else { beyond = middle }
+  }
+
+  reached
 }
 
 // Passes the contact to the other end of the edge that has just landed.

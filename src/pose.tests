@@ -19,21 +19,23 @@ test "a body stood on its corner has that corner below the start" {
   expect pose.corner == 1 and pose.place == 100_000_000 and pose.is_balanced(brick())
 }
 
-test "a swing that claims too much energy gets only what the fall gave" {
+test "a swing gets what the fall gave, less what the drag took" {
   var pose = Pose.held(brick(), 0.5, 100.0)
   height = pose.height(brick())
-  pose.turn(brick(), Swing { seconds: 1.0, angle: 9.0, energy: 1000.0 })
+  resistance = each(0.0, 4.0)
+  pose.turn(brick(), Swing { seconds: 1.0, angle: 9.0, resistance })
   expect pose.flat_edge(brick()) == 0
-  expect pose.energy.is_near(height - 30.0, 1e-9)
+  expect pose.energy.is_near(height - 30.0 - 0.5 * resistance, 1e-9)
 }
 
-test "a swing can't climb higher than its energy allows" {
+test "a swing climbs just as high as its energy allows" {
   track = plain(block(20.0, 60.0), 0.0)
   var pose = Pose.held(track, 0.1, 100.0)
-  pose.turn(track, Swing { seconds: 1.0, angle: 9.0, energy: 1000.0 })
+  pose.turn(track, Swing { seconds: 1.0, angle: 9.0, resistance: 0.0 })
   pose.hand_over(track)
-  pose.turn(track, Swing { seconds: 1.0, angle: 0.2, energy: 0.0 })
-  expect pose.flat_edge(track) == 0 and pose.energy == 0.0
+  top = pose.height(track) + pose.energy
+  pose.turn(track, Swing { seconds: 1.0, angle: 0.2, resistance: 0.0 })
+  expect pose.height(track).is_near(top, 1e-9) and pose.energy == 0.0
 }
 
 test "handing over moves the contact, and not the body" {

@@ -1,6 +1,6 @@
 // Rolls a body along the ledge until something ends the roll.
 import ./geometry { next, to_nanometers }
-import ./pose { Amount, Pose, Swing, Way, is_clear_of_ledge, share_edge, stays_put }
+import ./pose { Amount, Pose, Swing, Way, finest_angle, is_clear_of_ledge, share_edge, stays_put }
 import ./slope { is_above_edge }
 import ./track { Pivot, Track }
 
@@ -130,9 +130,20 @@ fn next_swing(now: Pose, track: Track, conditions: Conditions) -> Swing {
 
   halfway = now.angle(track) + sign * min(speed * seconds, room) / 2.0
   pull = sign * strongest_pull * halfway.sin()
-  end_speed = speed_after(speed, pull, conditions.drag, seconds)
-  if end_speed >= 0.0 { return steady_swing(pivot, speed, end_speed, seconds, room) }
-  steady_swing(pivot, speed, 0.0, seconds * speed / (speed - end_speed), room)
+  drag = conditions.drag
+  end_speed = speed_after(speed, pull, drag, seconds)
+  (taken, angle) = if end_speed >= 0.0 {
+    steady_swing(speed, end_speed, seconds, room)
+  } else {
+    steady_swing(speed, 0.0, min(seconds_to_stop(speed, pull, drag), seconds), room)
+  }
+
+  Swing {
+    seconds: taken,
+    // A body that turns back is sent past its top, so that it stops just where its energy runs out.
+    angle: if end_speed >= 0.0 { angle } else { 2.0 * angle + finest_angle },
+    resistance: pivot.inertia * braking(speed, pull, drag, taken) / gravity,
+  }
 }
 
 // Exact for a constant pull, so that it stays stable however strong the drag is.
@@ -141,23 +152,26 @@ fn speed_after(speed: F64, pull: F64, drag: F64, seconds: F64) -> F64 {
   speed - (pull / drag - speed) * (-drag * seconds).expm1()
 }
 
-// A swing whose speed changes evenly, or the part of it that fits in `room`.
-fn steady_swing(pivot: Pivot, speed: F64, end_speed: F64, seconds: F64, room: F64) -> Swing {
+// When `speed_after` reaches zero, for a pull that's against the motion.
+fn seconds_to_stop(speed: F64, pull: F64, drag: F64) -> F64 {
+  if drag == 0.0 { speed / -pull } else { (drag * speed / -pull).log1p() / drag }
+}
+
+// How fast the drag slows the turning, on average: the change of speed that isn't the pull's.
+fn braking(speed: F64, pull: F64, drag: F64, seconds: F64) -> Amount {
+  if drag == 0.0 or seconds == 0.0 { return 0.0 }
+  max(pull - (speed_after(speed, pull, drag, seconds) - speed) / seconds, 0.0)
+}
+
+// The seconds and the angle of a swing whose speed changes evenly, or of the part that fits `room`.
+fn steady_swing(speed: F64, end_speed: F64, seconds: F64, room: F64) -> (F64, F64) {
   angle = (speed + end_speed) / 2.0 * seconds
-  if angle <= room {
-    return Swing { seconds, angle, energy: energy_at(end_speed, pivot) }
-  }
+  if angle <= room { return (seconds, angle) }
 
   share = room / angle
   landing_speed = (speed * speed * (1.0 - share) + end_speed * end_speed * share).sqrt()
-  Swing {
-    seconds: 2.0 * room / (speed + landing_speed),
-    angle: room,
-    energy: energy_at(landing_speed, pivot),
-  }
+  (2.0 * room / (speed + landing_speed), room)
 }
-
-fn energy_at(speed: F64, pivot: Pivot) -> Amount { pivot.inertia * speed * speed / (2.0 * gravity) }
 
 pub fn Roll.first(self) -> Pose { @poses[0] }
 pub fn Roll.last(self) -> Pose { @poses[@poses.size - 1] }
