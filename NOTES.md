@@ -12,12 +12,15 @@
 1. A shape never slips: the corner that it stands on stays put, and the next one lands exactly an
    edge's length away.
 2. A shape never sinks into the ledge.
-3. A shape never gains energy.
+3. A shape never gains energy, and loses only what its landings and the drag cost.
 4. An edge counts as a resting place only if the balance point lies vertically above it, and a shape
    is only said to rest on such an edge.
 5. Contact passes between neighboring corners without skipping any.
 6. An outline with a dent is refused, and never quietly rolled as some other shape.
 7. The picture shows the roll that was worked out, and keeps these rules between its frames too.
+8. A shape that's said to reach an end of the ledge has reached that one, and no other outcome has
+   it standing beyond an end.
+9. A scene and its mirror image get mirrored answers.
 
 ## Other rules
 - The ledge grips perfectly on any slope, and holds the shape down where a real one would hop.
@@ -26,7 +29,9 @@
 - A shape that's let go within a billionth of a radian of balancing on a corner stays there.
 - A roll reaches an end of the ledge when an edge lands with a corner beyond it. The shape is left
   there in the picture, and doesn't fall.
-- A shape whose contact corner would start off the ledge is a mistake in the scene.
+- A shape whose contact corner would start off the ledge is a mistake in the scene. If it starts on
+  an edge, both of that edge's corners count.
+- A shape that rests has the whole of its edge on the ledge, but the rest of it may overhang an end.
 - A repeated point, or one along a straight edge, isn't a corner and gets no number.
 - A weight has to be inside its outline or on it, but a traced point may be anywhere.
 - A toy always has an odd number of corners, so an even number is raised by one.

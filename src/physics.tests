@@ -1,8 +1,8 @@
 // Checks the rules of rolling on generated shapes, in the room's own coordinates.
-import ./generated { Drag, Sample, Tilt, in_room, on_ledge, total_energy }
+import ./generated { Drag, Percent, Sample, Tilt, in_room, on_ledge, total_energy }
 import ./geometry { to_mm }
 import ./rests
-import ./rolling { Conditions }
+import ./rolling { Conditions, OffTheLedge }
 
 const slack = 2e-6  // Millimeters. An edge's length is rounded to a nanometer.
 
@@ -38,6 +38,26 @@ test "a shape never slips, sinks, skips a corner or gains energy" (
     plumb_line = in_room(track, before, track.body.balance_point).x
     expect in_room(track, before, left).x - slack <= plumb_line
     expect plumb_line <= in_room(track, before, right).x + slack
+  }
+}
+
+test "a roll reaches an end just if an edge lands with a corner beyond it" (
+  sample: Sample,
+  tilt: Tilt,
+  start: Percent,
+) {
+  track = sample.track()
+  ledge = 3.0 * F64(max(sample.width, sample.height))
+  conditions = Conditions { ledge, start: ledge * F64(start) / 100.0, drag: 3.0, seconds: 2.0 }
+  rolled = rolling.roll(track, conditions, F64(tilt).to_radians()) catch OffTheLedge(_) { return }
+  down = track.body.outline.corners
+    .map(corner => on_ledge(track, rolled.last(), corner))
+    .filter(spot => spot.y < 1e-9)
+
+  match rolled.outcome {
+    :reaches_end(:left) => expect down.any(spot => spot.x < slack)
+    :reaches_end(:right) => expect down.any(spot => spot.x > ledge - slack)
+    else => expect down.all(spot => -slack <= spot.x <= ledge + slack)
   }
 }
 

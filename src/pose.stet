@@ -53,6 +53,33 @@ pub spec fn share_edge(left: Pose, right: Pose, track: Track) -> Bool {
     and right.lean == 0.0
 }
 
+// The body stands on one end of this edge, and has turned until the edge is flat on the ledge.
+pub spec fn lies_on(pose: Pose, track: Track, edge: Int) -> Bool {
+  0 <= edge < track.edges.size
+    and ((pose.corner == edge and pose.lean == track.pivots[edge].sweep)
+      or (pose.corner == (edge + 1) % track.edges.size and pose.lean == 0.0))
+}
+
+// The edge after the corner lies flat, and its far end is beyond the right end of the ledge.
+pub spec fn overhangs_right(pose: Pose, track: Track, ledge: Int) -> Bool {
+  is_clear_of_ledge(pose, track)
+    and pose.lean == track.pivots[pose.corner].sweep
+    and pose.place + track.edges[pose.corner].length > ledge
+}
+
+// The edge before the corner lies flat, and its far end is beyond the left end of the ledge.
+pub spec fn overhangs_left(pose: Pose, track: Track) -> Bool {
+  edge = if pose.corner == 0 { track.edges.size - 1 } else { pose.corner - 1 }
+  is_clear_of_ledge(pose, track) and pose.lean == 0.0 and pose.place < track.edges[edge].length
+}
+
+// Every corner that's at the level of the ledge has the ledge under it.
+pub spec fn is_supported(pose: Pose, track: Track, ledge: Int) -> Bool {
+  0 <= pose.place <= ledge
+    and not overhangs_left(pose, track)
+    and not overhangs_right(pose, track, ledge)
+}
+
 // The energy of motion that a body has at another lean if it loses none on the way: what it had,
 // plus the fall of its balance point or less its rise.
 spec fn spare_energy(from: Pose, pivot: Pivot, lean: F64) -> F64 {
@@ -124,13 +151,22 @@ pub fn Pose.is_balanced(self, track: Track) -> Bool {
 
 // The edge that's flat on the ledge, if there is one.
 pub fn Pose.flat_edge(self, track: Track) -> Int? {
-  claim if is_clear_of_ledge(self, track) and result is some(edge) {
-    (@corner == edge and @lean == track.pivots[edge].sweep)
-      or (@corner == (edge + 1) % track.edges.size and @lean == 0.0)
-  }
+  claim if is_clear_of_ledge(self, track) and result is some(edge) { lies_on(self, track, edge) }
 
   if @lean == 0.0 { return previous(@corner, track.edges.size) }
   if @lean == @pivot(track).sweep { @corner } else { none }
+}
+
+// The end of the ledge that a flat edge sticks out over, if there is one.
+pub fn Pose.overhang(self, track: Track, ledge: Int) -> Way? {
+  proved require is_clear_of_ledge(self, track)
+  claim (result == Way.right) == overhangs_right(self, track, ledge)
+  claim (result == Way.left) == overhangs_left(self, track)
+
+  edge = try @flat_edge(track)
+  length = track.edges[edge].length
+  if edge == @corner and @place + length > ledge { return :right }
+  if edge != @corner and @place - length < 0 { :left } else { none }
 }
 
 // Millimeters that the balance point is above the ledge's left end, measured vertically.

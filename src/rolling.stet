@@ -1,6 +1,9 @@
 // Rolls a body along the ledge until something ends the roll.
 import ./geometry { next, to_nanometers }
-import ./pose { Amount, Pose, Swing, Way, finest_angle, is_clear_of_ledge, share_edge, stays_put }
+import ./pose {
+  Amount, Pose, Swing, Way, finest_angle, is_clear_of_ledge, is_supported, lies_on, overhangs_left,
+  overhangs_right, share_edge, stays_put,
+}
 import ./slope { is_above_edge }
 import ./track { Pivot, Track }
 
@@ -25,6 +28,9 @@ pub data Conditions {
   seconds: Amount,  // How long to watch.
 }
 
+// Nanometers from the ledge's left end to its right one.
+pub fn Conditions.end(self) -> Int { to_nanometers(@ledge) }
+
 pub type Outcome = rests(edge: Int) | balances | reaches_end(Way) | still_moving
 
 // Between one pose and the next, the body either turns on one corner or passes to a neighbor.
@@ -34,20 +40,37 @@ pub type OffTheLedge {}
 
 pub fn roll(track: Track, conditions: Conditions, tilt: F64) -> Roll {
   claim if succeeds { is_unbroken(result.poses, track) }
-  claim if succeeds and result.outcome is :rests(edge) {
-    result.poses[result.poses.size - 1].flat_edge(track) == edge
-      and is_above_edge(track.slope, track.body, edge)
+  claim succeeds == is_supported(Pose.held(track, tilt, conditions.start), track, conditions.end())
+  claim if succeeds {
+    identical(result.poses[0], Pose.held(track, tilt, conditions.start))
   }
 
-  ledge = to_nanometers(conditions.ledge)
-  var now = Pose.held(track, tilt, conditions.start)
-  if not 0 <= now.place <= ledge { fail OffTheLedge {} }
+  claim if succeeds {
+    every each in result.poses { 0 <= each.place <= conditions.end() }
+  }
 
+  claim if succeeds {
+    ends_so(
+      result.outcome,
+      result.poses[result.poses.size - 1],
+      track,
+      conditions.end(),
+      conditions.seconds,
+    )
+  }
+
+  ledge = conditions.end()
+  var now = Pose.held(track, tilt, conditions.start)
+  if not 0 <= now.place <= ledge or now.overhang(track, ledge) is not none { fail OffTheLedge {} }
+
+  spec start = now
   var poses: List<Pose> = [now]
   loop {
     // The poses that weren't kept only turned on the last kept corner, so the record has no gap.
     invariant is_unbroken(poses, track) and is_clear_of_ledge(now, track)
     invariant stays_put(poses[poses.size - 1], now)
+    invariant identical(poses[0], start)
+    invariant every each in poses { 0 <= each.place <= ledge }
 
     if ending(now, track, ledge, conditions.seconds) is some(outcome) {
       keep(edit poses, now, track)
@@ -75,10 +98,24 @@ spec fn follows(before: Pose, after: Pose, track: Track) -> Bool {
   stays_put(before, after) or share_edge(before, after, track) or share_edge(after, before, track)
 }
 
+// The outcome is true of the last pose. A body only stays, on an edge or a corner, or is still
+// moving, if all that it stands on is on the ledge.
+spec fn ends_so(outcome: Outcome, last: Pose, track: Track, ledge: Int, seconds: F64) -> Bool {
+  match outcome {
+    :reaches_end(:left) => overhangs_left(last, track)
+    :reaches_end(:right) => overhangs_right(last, track, ledge)
+    :rests(edge) => is_supported(last, track, ledge)
+      and lies_on(last, track, edge)
+      and is_above_edge(track.slope, track.body, edge)
+    :balances => is_supported(last, track, ledge) and last.energy == 0.0
+    :still_moving => is_supported(last, track, ledge) and last.time >= seconds
+  }
+}
+
 fn keep(edit poses: List<Pose>, now: Pose, track: Track) {
   proved require is_unbroken(poses, track) and is_clear_of_ledge(now, track)
   proved require follows(poses[poses.size - 1], now, track)
-  claim is_unbroken(poses, track) and identical(poses[poses.size - 1], now)
+  claim is_unbroken(poses, track) and identical(poses, old poses + [now])
 
   poses.push(now)
 }
@@ -91,14 +128,14 @@ fn is_frame_due(last: Pose, now: Pose) -> Bool {
 }
 
 fn ending(now: Pose, track: Track, ledge: Int, seconds: F64) -> Outcome? {
-  claim if result is some(:rests(edge)) {
-    now.flat_edge(track) == edge and is_above_edge(track.slope, track.body, edge)
+  proved require is_clear_of_ledge(now, track) and 0 <= now.place <= ledge
+  claim match result {
+    some(outcome) => ends_so(outcome, now, track, ledge, seconds)
+    none => is_supported(now, track, ledge)
   }
 
+  if now.overhang(track, ledge) is some(end) { return :reaches_end(end) }
   if now.flat_edge(track) is some(edge) {
-    length = track.edges[edge].length
-    if edge == now.corner and now.place + length > ledge { return :reaches_end(:right) }
-    if edge != now.corner and now.place - length < 0 { return :reaches_end(:left) }
     if track.slope.stance(track.body, edge) != :tips and is_calm(now.energy, track, edge) {
       return :rests(edge)
     }

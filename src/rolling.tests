@@ -38,6 +38,16 @@ test "a shape can't start off the ledge" {
   ) fails OffTheLedge {}
 }
 
+test "a shape that starts flat needs both ends of that edge on the ledge" {
+  (track, tilt) = (plain(block(40.0, 40.0), 0.0), F64(each(0..4)) * pi / 2.0)
+  expect roll(track, Conditions { ..usual, start: each(20.0, 980.0) }, tilt).outcome is :rests(_)
+  expect roll(
+    track,
+    Conditions { ..usual, start: each(19.999999, 980.000001) },
+    tilt,
+  ) fails OffTheLedge {}
+}
+
 test "a smooth wheel speeds up at two thirds of g sin(slope), down to the lower end" {
   (slope, end) = each((5.0, Way.right), (-5.0, Way.left))
   rolled = roll(plain(Outline(forms.wheel(400.0, 2000)), slope), no_drag, 0.0)

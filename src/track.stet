@@ -17,9 +17,11 @@ pub data Pivot {
   inertia: F64,      // The moment of inertia about the corner, divided by the mass.
 }
 
+pub type Length = Int where it > 0
+
 pub data Edge {
-  length: Int,  // In nanometers.
-  kept: F64,    // The share of its energy of motion that the body keeps when it lands on this edge.
+  length: Length,  // In nanometers.
+  kept: F64,  // The share of its energy of motion that the body keeps when it lands on this edge.
 }
 
 pub type Track {
