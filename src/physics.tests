@@ -16,6 +16,7 @@ test "a shape never slips, sinks, skips a corner or gains energy" (
   conditions = Conditions { ledge: 2000.0, start: 1000.0, drag: drag.rate, seconds: 2.0 }
   rolled = rolling.roll(track, conditions, F64(tilt).to_radians())
   expect on_ledge(track, rolled.first(), track.body.balance_point).x.is_near(1000.0, slack)
+  expect rolled.first().tilt(track).is_near(F64(tilt).to_radians(), 2e-9)
 
   var before = rolled.first()
   for now in rolled.poses {
@@ -23,6 +24,10 @@ test "a shape never slips, sinks, skips a corner or gains energy" (
     expect 0.0 <= to_mm(now.place) <= 2000.0
     expect corners.all(corner => on_ledge(track, now, corner).y >= -slack)
     expect total_energy(track, now) <= total_energy(track, before) + slack
+
+    // Sines and cosines can't tell if the tilt jumps by a whole turn, but the picture would spin.
+    turned = if now.corner == before.corner { now.lean - before.lean } else { 0.0 }
+    expect (now.tilt(track) - before.tilt(track)).is_near(turned, 1e-12)
 
     // The corner that it stood on hasn't moved, even if the contact has just passed on.
     stood_on = corners[before.corner]

@@ -39,15 +39,19 @@ pub spec fn is_clear_of_ledge(pose: Pose, track: Track) -> Bool {
 }
 
 pub spec fn stays_put(before: Pose, after: Pose) -> Bool {
-  after.corner == before.corner and after.place == before.place
+  after.corner == before.corner and after.place == before.place and after.laps == before.laps
 }
 
 // Both poses have the same edge flat on the ledge, and they stand on its two ends, which are that
-// edge's length apart.
+// edge's length apart. A lap is counted just when the contact passes from the last corner to the
+// first.
 pub spec fn share_edge(left: Pose, right: Pose, track: Track) -> Bool {
   is_clear_of_ledge(left, track)
-    and (right.corner == left.corner + 1
-      or right.corner == 0 and left.corner == track.edges.size - 1)
+    and (if left.corner == track.edges.size - 1 {
+      right.corner == 0 and right.laps == left.laps + 1
+    } else {
+      right.corner == left.corner + 1 and right.laps == left.laps
+    })
     and right.place - left.place == track.edges[left.corner].length
     and left.lean == track.pivots[left.corner].sweep
     and right.lean == 0.0

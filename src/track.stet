@@ -31,6 +31,12 @@ pub type Track {
   pub readonly edges: List<Edge>,
 }
   claim @pivots.size == @body.outline.corners.size and @edges.size == @pivots.size
+  // Each corner takes over at the tilt where the one before it leaves off.
+  claim every corner in 1..@pivots.size { takes_over(@pivots[corner - 1], @pivots[corner]) }
+
+spec fn takes_over(before: Pivot, after: Pivot) -> Bool {
+  identical(after.first_tilt, before.first_tilt + before.sweep)
+}
 
 pub fn Track.new(take body: Body, slope: Slope) -> Track {
   count = body.outline.size()
@@ -38,6 +44,11 @@ pub fn Track.new(take body: Body, slope: Slope) -> Track {
   heading = from.toward(to)
   var tilt = heading.y.atan2(heading.x), pivots = List<Pivot>()
   for corner in 0..count {
+    invariant pivots.size == corner
+    invariant every done in 1..corner { takes_over(pivots[done - 1], pivots[done]) }
+    invariant corner == 0
+      or identical(tilt, pivots[corner - 1].first_tilt + pivots[corner - 1].sweep)
+
     pivot = pivot_at(body, slope, corner, tilt)
     tilt += pivot.sweep
     pivots.push(pivot)
