@@ -26,25 +26,30 @@ spec fn is_counterclockwise(a: Point, b: Point, c: Point) -> Bool {
   a.x * b.y + b.x * c.y + c.x * a.y > a.y * b.x + b.y * c.x + c.y * a.x
 }
 
-// While a shape turns on a corner, the ledge runs in a blend of the directions of the two edges
-// that meet there. No corner is below such a line.
-pub proof fn stays_above_ledge(outline: Outline, corner: Int, other: Int, early: Int, late: Int) {
+// If a line through a corner, in the direction x,y, has neither of that corner's neighbors below
+// it, then it has no corner below it.
+pub proof fn stays_above_ledge(outline: Outline, corner: Int, other: Int, x: Int, y: Int) {
   require 0 <= corner < outline.corners.size, 0 <= other < outline.corners.size
-  require early >= 0, late >= 0
 
   spec count = outline.corners.size
   spec before = outline.corners[previous(corner, count)]
   spec here = outline.corners[corner]
   spec after = outline.corners[next(corner, count)]
   spec point = outline.corners[other]
-  spec ledge_x = early * (here.x - before.x) + late * (after.x - here.x)
-  spec ledge_y = early * (here.y - before.y) + late * (after.y - here.y)
-  claim ledge_x * (point.y - here.y) >= ledge_y * (point.x - here.x)
+  spec early = x * (after.y - here.y) - y * (after.x - here.x)
+  spec late = x * (before.y - here.y) - y * (before.x - here.x)
+  spec above = x * (point.y - here.y) - y * (point.x - here.x)
+  claim if early >= 0 and late >= 0 { above >= 0 }
+  claim leftward(here, after, point) >= 0
 
   prove clears_edge(outline.corners, previous(corner, count), count)
   prove clears_edge(outline.corners, corner, count)
   prove leftward(before, here, point) >= 0
-  prove leftward(here, after, point) >= 0
+  prove leftward(before, here, after) > 0
+
+  // The line's direction is a blend of the directions of the two edges.
+  prove leftward(before, here, after) * above
+    == early * leftward(before, here, point) + late * leftward(here, after, point)
 }
 
 pub type Flaw = no_area | dent(Point)

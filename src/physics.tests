@@ -25,6 +25,13 @@ test "a shape never slips, sinks, skips a corner or gains energy" (
     expect corners.all(corner => on_ledge(track, now, corner).y >= -slack)
     expect total_energy(track, now) <= total_energy(track, before) + slack
 
+    // What's reported and traced is where the tilt, which the picture turns by, puts it.
+    for point in [corners[0], track.body.balance_point] {
+      expect (now.locate(track, point) - on_ledge(track, now, point)).length() < slack
+    }
+
+    expect (now.height(track) + now.energy).is_near(total_energy(track, now), slack)
+
     // Sines and cosines can't tell if the tilt jumps by a whole turn, but the picture would spin.
     turned = if now.corner == before.corner { now.lean - before.lean } else { 0.0 }
     expect (now.tilt(track) - before.tilt(track)).is_near(turned, 1e-12)

@@ -1,8 +1,8 @@
 // Where a body is and how it's moving. A pose changes in just two ways, by turning on its corner
 // and by passing the contact to a neighbor, so the rules of rolling are enforced here.
 import math { tau }
-import vectors { vec2 }
-import ./geometry { Point, Vector, clockwise, next, previous, to_mm, to_nanometers }
+import ./geometry { Point, Vector, clockwise, next, previous, to_nanometers }
+import ./placement { Placement, stands_on }
 import ./track { Pivot, Track }
 
 pub table Way | sign: F64 {
@@ -123,10 +123,39 @@ pub fn Pose.pivot(self, track: Track) -> Pivot { track.pivots[@corner] }
 // The body's tilt against the ledge, in radians.
 pub fn Pose.tilt(self, track: Track) -> F64 { @pivot(track).first_tilt + @lean + F64(@laps) * tau }
 
+pub fn Pose.placement(self, track: Track) -> Placement {
+  require 0 <= @corner < track.pivots.size and @lean <= track.pivots[@corner].sweep
+  claim stands_on(result, track.body.outline, @corner)
+
+  if @flat_edge(track) is some(edge) { return @laid_on(track, edge) }
+  pivot = @pivot(track)
+  Placement.tilted(track.body.outline, @corner, @place, pivot.first_tilt + @lean) else {
+    // Only rounding can do this, within a hair of an edge. Anything more would be sinking.
+    if @lean < hair { return @laid_on(track, previous(@corner, track.edges.size)) }
+    if @lean <= pivot.sweep - hair { panic("a body never turns past an edge") }
+    @laid_on(track, @corner)
+  }
+}
+
+// The body lying on one of the two edges beside its corner.
+fn Pose.laid_on(self, track: Track, edge: Int) -> Placement {
+  left = if edge == @corner { @place } else { @place - track.edges[edge].length }
+  Placement.lying(track.body.outline, edge, left)
+}
+
 // Where a point of the body is, in millimeters along the ledge and above it.
 pub fn Pose.locate(self, track: Track, point: Point) -> Vector {
-  arm = track.body.outline.corners[@corner].toward(point)
-  vec2(to_mm(@place), 0.0) + clockwise(arm, @tilt(track))
+  claim if track.body.outline.corners.has(point) { result.y >= 0.0 }
+  claim if point == track.body.outline.corners[@corner] { result.y == 0.0 }
+
+  @placement(track).locate(point)
+}
+
+// A hand-over moves no point of the body, so it neither slips nor lifts the balance point.
+pub proof fn hand_over_moves_nothing(left: Pose, right: Pose, track: Track) {
+  require share_edge(left, right, track)
+  claim left.placement(track) == right.placement(track)
+  claim identical(left.height(track), right.height(track))
 }
 
 // How far the balance point is past vertical, seen from the corner.
@@ -175,7 +204,7 @@ pub fn Pose.overhang(self, track: Track, ledge: Int) -> Way? {
 
 // Millimeters that the balance point is above the ledge's left end, measured vertically.
 pub fn Pose.height(self, track: Track) -> F64 {
-  @pivot(track).reach * @angle(track).cos() - to_mm(@place) * track.slope.radians().sin()
+  clockwise(@locate(track, track.body.balance_point), track.slope.radians()).y
 }
 
 // Turns the body on its corner as far as the swing, the next edge and its energy allow. The swing

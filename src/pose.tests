@@ -1,4 +1,6 @@
 import math { pi }
+import ./forms
+import ./outline { Outline }
 import ./samples { block, plain }
 
 fn brick() -> Track { plain(block(80.0, 60.0), 0.0) }
@@ -46,4 +48,14 @@ test "handing over moves the contact, and not the body" {
   expect after.corner != before.corner
   expect after.tilt(track).is_near(before.tilt(track), 1e-12)
   expect after.height(track).is_near(before.height(track), 1e-9)
+}
+
+test "a body that's the least bit off an edge isn't below the ledge" {
+  track = plain(Outline(forms.egg(60.0, 84.0, 72)), 0.0)
+  corner = each(0..72)
+  sweep = track.pivots[corner].sweep
+  lean = each(1e-300, sweep.nextafter(0.0))
+  pose = Pose { time: 0.0, corner, laps: 0, place: 0, lean, energy: 0.0, way: :right }
+  expect track.body.outline.corners.all(point => pose.locate(track, point).y >= 0.0)
+  expect pose.locate(track, track.body.outline.corners[corner]).length() < 1e-6
 }

@@ -55,9 +55,8 @@ fn bounds(study: Study, roll: Roll, ledge: F64) -> Bounds {
   box.include(clockwise(vec2(ledge, 0.0), slope))
   points = outermost_corners(study.track) + study.traces
   for pose in roll.poses {
-    for point in points {
-      box.include(clockwise(pose.locate(study.track, point), slope))
-    }
+    placement = pose.placement(study.track)
+    for point in points { box.include(clockwise(placement.locate(point), slope)) }
   }
 
   box
