@@ -27,6 +27,30 @@ pub fn Point.mm(self) -> Vector { vec2(to_mm(@x), to_mm(@y)) }
 // Subtracts before converting, so a small shape far from the origin loses no precision.
 pub fn Point.toward(self, other: Point) -> Vector { vec2(to_mm(other.x - @x), to_mm(other.y - @y)) }
 
+// The length is the distance between the points, to the nearest nanometer.
+pub spec fn is_distance(length: Int, from: Point, to: Point) -> Bool {
+  square = (to.x - from.x) * (to.x - from.x) + (to.y - from.y) * (to.y - from.y)
+  length >= 0
+    and (length == 0 or (2 * length - 1) * (2 * length - 1) <= 4 * square)
+    and 4 * square <= (2 * length + 1) * (2 * length + 1)
+}
+
+// In nanometers. Floats can miss the nearest by one, so they only give the first guess.
+pub fn Point.distance(self, other: Point) -> Int {
+  claim is_distance(result, self, other)
+
+  square = forward(self, other, other)
+  var length = to_nanometers(@toward(other).length()).abs()
+  while i128(length) * (length + 1) < square { length += 1 }
+  while length > 0 and i128(length) * (length - 1) >= square {
+    invariant length >= 0 and length * (length + 1) >= square
+
+    length -= 1
+  }
+
+  length
+}
+
 pub Point is Shown {
   fn text(self) -> Text {
     "{to_mm(@x).without_exponent()},{to_mm(@y).without_exponent()}"

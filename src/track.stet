@@ -2,7 +2,7 @@
 // and clockwise, which is the way that a body turns as it rolls to the right.
 import math { pi }
 import ./body { Body }
-import ./geometry { forward, leftward, next, previous, to_nanometers }
+import ./geometry { Point, forward, is_distance, leftward, next, previous }
 import ./slope { Slope }
 
 pub type Sweep = F64 where 0.0 < it <= pi
@@ -33,6 +33,12 @@ pub type Track {
   claim @pivots.size == @body.outline.corners.size and @edges.size == @pivots.size
   // Each corner takes over at the tilt where the one before it leaves off.
   claim every corner in 1..@pivots.size { takes_over(@pivots[corner - 1], @pivots[corner]) }
+  claim every index, edge in @edges { is_measured(edge, @body.outline.corners, index) }
+
+spec fn is_measured(edge: Edge, corners: [Point], index: Int) -> Bool {
+  0 <= index < corners.size
+    and is_distance(edge.length, corners[index], corners[(index + 1) % corners.size])
+}
 
 spec fn takes_over(before: Pivot, after: Pivot) -> Bool {
   identical(after.first_tilt, before.first_tilt + before.sweep)
@@ -76,11 +82,13 @@ fn pivot_at(body: Body, slope: Slope, corner: Int, first_tilt: F64) -> Pivot {
 // A landing keeps the angular momentum about the corner that strikes the ledge. A squat body would
 // have to turn backward to do that, which it can't without bouncing, so it stops dead.
 fn edge_at(body: Body, edge: Int) -> Edge {
+  claim is_measured(result, body.outline.corners, edge)
+
   (left, right) = body.outline.edge(edge)
   (a, b) = (left.toward(body.balance_point), right.toward(body.balance_point))
   carried = max(body.spread + a.dot(b), 0.0)
   inertias = (body.spread + a.length_squared()) * (body.spread + b.length_squared())
-  Edge { length: to_nanometers(left.toward(right).length()), kept: carried * carried / inertias }
+  Edge { length: left.distance(right), kept: carried * carried / inertias }
 }
 
 // The body's tilt against the ledge when it lies on this edge.
