@@ -3,7 +3,7 @@
 import math { tau }
 import ./geometry { Point, Vector, clockwise, next, previous, to_nanometers }
 import ./placement { Placement, stands_on }
-import ./track { Pivot, Track }
+import ./track { Edge, Pivot, Track }
 
 pub table Way | sign: F64 {
   left        | -1.0
@@ -13,10 +13,10 @@ pub table Way | sign: F64 {
 pub type Amount = F64 where it >= 0.0
 
 pub type Pose {
-  pub readonly time: F64,    // In seconds.
-  pub readonly corner: Int,  // The one that touches the ledge.
-  pub readonly laps: Int,    // Whole turns, so that the tilt never jumps.
-  pub readonly place: Int,   // Nanometers from the ledge's left end to that corner.
+  pub readonly time: Amount,  // In seconds.
+  pub readonly corner: Int,   // The one that touches the ledge.
+  pub readonly laps: Int,     // Whole turns, so that the tilt never jumps.
+  pub readonly place: Int,    // Nanometers from the ledge's left end to that corner.
   pub readonly lean: Amount,
   // The energy of motion, as the millimeters that it could lift the balance point.
   pub readonly energy: Amount,
@@ -86,16 +86,48 @@ pub spec fn is_supported(pose: Pose, track: Track, ledge: Int) -> Bool {
 
 // The energy of motion that a body has at another lean if it loses none on the way: what it had,
 // plus the fall of its balance point or less its rise.
-spec fn spare_energy(from: Pose, pivot: Pivot, lean: F64) -> F64 {
+pub spec fn spare_energy(from: Pose, pivot: Pivot, lean: F64) -> F64 {
   opaque
 
-  from.energy - pivot.rise(from.lean, lean)
+  if lean == from.lean { from.energy } else { from.energy - pivot.rise(from.lean, lean) }
+}
+
+// On one corner, motion only comes from a fall of the balance point, and every rise is paid for.
+pub spec fn gains_nothing(before: Pose, after: Pose, pivot: Pivot) -> Bool {
+  after.energy <= spare_energy(before, pivot, after.lean)
+}
+
+// On one corner, the body has all of its energy, or else has stopped at the very top of its swing.
+pub spec fn loses_nothing(before: Pose, after: Pose, pivot: Pivot) -> Bool {
+  after.energy == spare_energy(before, pivot, after.lean)
+    or (after.energy == 0.0 and is_top(before, pivot, after.lean))
+}
+
+spec fn is_top(from: Pose, pivot: Pivot, lean: F64) -> Bool {
+  any beyond: F64 {
+    is_next_to(beyond, lean) and not (spare_energy(from, pivot, beyond) >= 0.0)
+  }
+}
+
+spec fn is_next_to(a: F64, b: F64) -> Bool { (a - b).abs() <= 1e-12 }
+
+// A landing takes no time, and leaves the share of the energy that its edge keeps, and never more.
+pub spec fn lands(before: Pose, after: Pose, edge: Edge) -> Bool {
+  after.time == before.time
+    and after.energy <= before.energy
+    and after.energy == min(before.energy * edge.kept, before.energy)
+}
+
+// The contact passes to the right or to the left, across the edge that has landed.
+pub spec fn hands_over(before: Pose, after: Pose, track: Track) -> Bool {
+  (share_edge(before, after, track) and lands(before, after, track.edges[before.corner]))
+    or (share_edge(after, before, track) and lands(before, after, track.edges[after.corner]))
 }
 
 // The body held still at this tilt, with its balance point `start` millimeters along the ledge.
 pub fn Pose.held(track: Track, tilt: F64, start: F64) -> Pose {
   claim is_clear_of_ledge(result, track)
-  claim result.energy == 0.0
+  claim result.energy == 0.0 and result.time == 0.0
 
   first_tilt = track.pivots[0].first_tilt
   laps = ((tilt - first_tilt) / tau).floor()
@@ -208,15 +240,19 @@ pub fn Pose.height(self, track: Track) -> F64 {
 }
 
 // Turns the body on its corner as far as the swing, the next edge and its energy allow. The swing
-// comes from a numerical method that can err either way, so the energy isn't taken from it.
-pub fn Pose.turn(edit self, track: Track, swing: Swing) {
+// comes from a numerical method that can err either way, so the energy isn't taken from it. It's
+// reckoned from `since`, an earlier pose on this corner, so that it's right across many small
+// steps.
+pub fn Pose.turn(edit self, track: Track, since: Pose, swing: Swing) {
   proved require is_clear_of_ledge(self, track)
+  proved require gains_nothing(since, self, track.pivots[@corner])
   claim is_clear_of_ledge(self, track)
-  claim stays_put(old self, self)
-
-  // Motion only comes from a fall of the balance point, and every rise is paid for.
-  claim @energy <= spare_energy(old self, track.pivots[@corner], @lean)
-    or (@lean == old @lean and @energy == 0.0)
+  claim stays_put(old self, self) and @time >= old @time
+  claim gains_nothing(since, self, track.pivots[@corner])
+  claim if swing.resistance == 0.0
+      and old @energy == spare_energy(since, track.pivots[@corner], old @lean) {
+    loses_nothing(since, self, track.pivots[@corner])
+  }
 
   pivot = @pivot(track)
   way = @heading(track)
@@ -224,42 +260,69 @@ pub fn Pose.turn(edit self, track: Track, swing: Swing) {
   target = if swing.angle >= @room(track) { limit } else { @lean + way.sign * swing.angle }
   lean = target.clamp(0.0, pivot.sweep)
 
-  energy = @energy_at(pivot, swing, lean)
+  spare = since.spare(pivot, @lean)
+  losses = Losses {
+    so_far: if @energy < spare { spare - @energy } else { 0.0 },
+    lean: @lean,
+    resistance: swing.resistance,
+  }
+
+  energy = since.energy_at(pivot, losses, lean)
   @time += swing.seconds
   @way = way
   if energy >= 0.0 {
     @lean = lean
     @energy = energy
   } else {
-    @lean = @top_of_swing(pivot, swing, lean)
+    @lean = since.top_of_swing(pivot, losses, lean)
     @energy = 0.0
   }
 }
 
-// The energy of motion that would be left at this lean. It's negative if the body can't get there.
-fn Pose.energy_at(self, pivot: Pivot, swing: Swing, lean: F64) -> F64 {
-  claim if result >= 0.0 { result <= spare_energy(self, pivot, lean) }
+// What the drag has taken on the way to a lean, and what it takes for each radian from there.
+data Losses { so_far: Amount, lean: Amount, resistance: Amount }
 
-  cost: Amount = swing.resistance * (lean - @lean).abs()
-  @energy - pivot.rise(@lean, lean) - cost
+fn Losses.is_nothing(self) -> Bool { @so_far == 0.0 and @resistance == 0.0 }
+
+fn Pose.spare(self, pivot: Pivot, lean: F64) -> F64 {
+  claim identical(result, spare_energy(self, pivot, lean))
+
+  if lean == @lean { @energy } else { @energy - pivot.rise(@lean, lean) }
+}
+
+// The energy of motion that would be left at this lean. It's negative if the body can't get there.
+fn Pose.energy_at(self, pivot: Pivot, losses: Losses, lean: F64) -> F64 {
+  claim if result >= 0.0 { result <= spare_energy(self, pivot, lean) }
+  claim if losses.is_nothing() { identical(result, spare_energy(self, pivot, lean)) }
+
+  spare = @spare(pivot, lean)
+  if losses.is_nothing() { return spare }
+  cost: Amount = losses.so_far + losses.resistance * (lean - losses.lean).abs()
+  spare - cost
 }
 
 // Where the energy runs out, on the way to a lean that's too far. To stop any sooner would throw
 // energy away, and that adds up over thousands of swings.
-fn Pose.top_of_swing(self, pivot: Pivot, swing: Swing, too_far: Amount) -> Amount {
-  proved require @lean <= pivot.sweep and too_far <= pivot.sweep
-  claim result <= pivot.sweep
-  claim identical(result, @lean) or spare_energy(self, pivot, result) >= 0.0
-
-  var reached = @lean, beyond = too_far
-  while (beyond - reached).abs() > finest_angle {
-    invariant reached <= pivot.sweep and beyond <= pivot.sweep
-    invariant identical(reached, @lean) or spare_energy(self, pivot, reached) >= 0.0
-
-    middle = ((reached + beyond) / 2.0).clamp(0.0, pivot.sweep)
-    if @energy_at(pivot, swing, middle) >= 0.0 { reached = middle } else { beyond = middle }
+fn Pose.top_of_swing(self, pivot: Pivot, losses: Losses, too_far: Amount) -> Amount {
+  proved require losses.lean <= pivot.sweep and too_far <= pivot.sweep
+  proved require spare_energy(self, pivot, losses.lean) >= 0.0
+  claim result <= pivot.sweep and spare_energy(self, pivot, result) >= 0.0
+  claim if losses.is_nothing() and not (spare_energy(self, pivot, too_far) >= 0.0) {
+    is_top(self, pivot, result)
   }
 
+  spec is_free = losses.is_nothing() and not (spare_energy(self, pivot, too_far) >= 0.0)
+  var reached = losses.lean, beyond = too_far
+  while not ((beyond - reached).abs() <= finest_angle) {
+    invariant reached <= pivot.sweep and beyond <= pivot.sweep
+    invariant spare_energy(self, pivot, reached) >= 0.0
+    invariant if is_free { not (spare_energy(self, pivot, beyond) >= 0.0) }
+
+    middle = ((reached + beyond) / 2.0).clamp(0.0, pivot.sweep)
+    if @energy_at(pivot, losses, middle) >= 0.0 { reached = middle } else { beyond = middle }
+  }
+
+  prove is_next_to(beyond, reached)
   reached
 }
 
@@ -268,8 +331,7 @@ pub fn Pose.hand_over(edit self, track: Track) {
   proved require is_clear_of_ledge(self, track)
   require @flat_edge(track) is not none
   claim is_clear_of_ledge(self, track)
-  claim share_edge(old self, self, track) or share_edge(self, old self, track)
-  claim @energy <= old @energy
+  claim hands_over(old self, self, track)
 
   count = track.edges.size
   edge = @flat_edge(track) else panic("an edge has landed")

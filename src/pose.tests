@@ -25,7 +25,7 @@ test "a swing gets what the fall gave, less what the drag took" {
   var pose = Pose.held(brick(), 0.5, 100.0)
   height = pose.height(brick())
   resistance = each(0.0, 4.0)
-  pose.turn(brick(), Swing { seconds: 1.0, angle: 9.0, resistance })
+  pose.turn(brick(), copy pose, Swing { seconds: 1.0, angle: 9.0, resistance })
   expect pose.flat_edge(brick()) == 0
   expect pose.energy.is_near(height - 30.0 - 0.5 * resistance, 1e-9)
 }
@@ -33,10 +33,10 @@ test "a swing gets what the fall gave, less what the drag took" {
 test "a swing climbs just as high as its energy allows" {
   track = plain(block(20.0, 60.0), 0.0)
   var pose = Pose.held(track, 0.1, 100.0)
-  pose.turn(track, Swing { seconds: 1.0, angle: 9.0, resistance: 0.0 })
+  pose.turn(track, copy pose, Swing { seconds: 1.0, angle: 9.0, resistance: 0.0 })
   pose.hand_over(track)
   top = pose.height(track) + pose.energy
-  pose.turn(track, Swing { seconds: 1.0, angle: 0.2, resistance: 0.0 })
+  pose.turn(track, copy pose, Swing { seconds: 1.0, angle: 0.2, resistance: 0.0 })
   expect pose.height(track).is_near(top, 1e-9) and pose.energy == 0.0
 }
 

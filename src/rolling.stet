@@ -1,8 +1,9 @@
 // Rolls a body along the ledge until something ends the roll.
 import ./geometry { next, to_nanometers }
 import ./pose {
-  Amount, Pose, Swing, Way, finest_angle, is_clear_of_ledge, is_supported, lies_on, overhangs_left,
-  overhangs_right, share_edge, stays_put,
+  Amount, Pose, Swing, Way, finest_angle, gains_nothing, hand_over_moves_nothing, hands_over,
+  is_clear_of_ledge, is_supported, lies_on, loses_nothing, overhangs_left, overhangs_right,
+  share_edge, spare_energy, stays_put,
 }
 import ./slope { is_above_edge }
 import ./track { Pivot, Track }
@@ -39,7 +40,15 @@ pub type Roll { pub readonly poses: List<Pose>, pub readonly outcome: Outcome }
 pub type OffTheLedge {}
 
 pub fn roll(track: Track, conditions: Conditions, tilt: F64) -> Roll {
-  claim if succeeds { is_unbroken(result.poses, track) }
+  claim if succeeds { is_unbroken(result.poses, track, conditions.drag) }
+  claim if succeeds {
+    every index in 1..result.poses.size {
+      if result.poses[index].corner != result.poses[index - 1].corner {
+        identical(result.poses[index].height(track), result.poses[index - 1].height(track))
+      }
+    }
+  }
+
   claim succeeds == is_supported(Pose.held(track, tilt, conditions.start), track, conditions.end())
   claim if succeeds {
     identical(result.poses[0], Pose.held(track, tilt, conditions.start))
@@ -64,38 +73,70 @@ pub fn roll(track: Track, conditions: Conditions, tilt: F64) -> Roll {
   if not 0 <= now.place <= ledge or now.overhang(track, ledge) is not none { fail OffTheLedge {} }
 
   spec start = now
+  spec drag = conditions.drag
   var poses: List<Pose> = [now]
   loop {
     // The poses that weren't kept only turned on the last kept corner, so the record has no gap.
-    invariant is_unbroken(poses, track) and is_clear_of_ledge(now, track)
-    invariant stays_put(poses[poses.size - 1], now)
+    invariant is_unbroken(poses, track, drag) and is_clear_of_ledge(now, track)
+    invariant turns(poses[poses.size - 1], now, track, drag)
+    invariant if drag == 0.0 {
+      now.energy == spare_energy(poses[poses.size - 1], track.pivots[now.corner], now.lean)
+    }
+
     invariant identical(poses[0], start)
     invariant every each in poses { 0 <= each.place <= ledge }
 
     if ending(now, track, ledge, conditions.seconds) is some(outcome) {
-      keep(edit poses, now, track)
+      keep(edit poses, now, track, conditions.drag)
+      prove every index in 1..poses.size {
+        if poses[index].corner != poses[index - 1].corner {
+          identical(poses[index].height(track), poses[index - 1].height(track))
+        }
+      } by {
+        keeps_height(poses[index - 1], poses[index], track, drag)
+      }
+
       return Roll { poses, outcome }
     }
 
     if now.room(track) == 0.0 {
-      keep(edit poses, now, track)
+      keep(edit poses, now, track, conditions.drag)
       now.hand_over(track)
-      keep(edit poses, now, track)
+      keep(edit poses, now, track, conditions.drag)
     } else {
-      now.turn(track, next_swing(now, track, conditions))
-      if is_frame_due(poses[poses.size - 1], now) { keep(edit poses, now, track) }
+      last = poses[poses.size - 1]
+      now.turn(track, last, next_swing(now, track, conditions))
+      if is_frame_due(last, now) { keep(edit poses, now, track, conditions.drag) }
     }
   }
 }
 
-spec fn is_unbroken(poses: [Pose], track: Track) -> Bool {
+spec fn is_unbroken(poses: [Pose], track: Track, drag: F64) -> Bool {
   poses.size > 0
     and (every each in poses { is_clear_of_ledge(each, track) })
-    and every index in 1..poses.size { follows(poses[index - 1], poses[index], track) }
+    and every index in 1..poses.size { follows(poses[index - 1], poses[index], track, drag) }
 }
 
-spec fn follows(before: Pose, after: Pose, track: Track) -> Bool {
-  stays_put(before, after) or share_edge(before, after, track) or share_edge(after, before, track)
+spec fn follows(before: Pose, after: Pose, track: Track, drag: F64) -> Bool {
+  opaque
+
+  turns(before, after, track, drag) or hands_over(before, after, track)
+}
+
+spec fn turns(before: Pose, after: Pose, track: Track, drag: F64) -> Bool {
+  is_clear_of_ledge(after, track)
+    and stays_put(before, after)
+    and after.time >= before.time
+    and gains_nothing(before, after, track.pivots[after.corner])
+    and (drag != 0.0 or loses_nothing(before, after, track.pivots[after.corner]))
+}
+
+proof fn keeps_height(before: Pose, after: Pose, track: Track, drag: F64) {
+  require follows(before, after, track, drag)
+  claim if after.corner != before.corner { identical(after.height(track), before.height(track)) }
+
+  if share_edge(before, after, track) { hand_over_moves_nothing(before, after, track) }
+  if share_edge(after, before, track) { hand_over_moves_nothing(after, before, track) }
 }
 
 // The outcome is true of the last pose. A body only stays, on an edge or a corner, or is still
@@ -112,16 +153,16 @@ spec fn ends_so(outcome: Outcome, last: Pose, track: Track, ledge: Int, seconds:
   }
 }
 
-fn keep(edit poses: List<Pose>, now: Pose, track: Track) {
-  proved require is_unbroken(poses, track) and is_clear_of_ledge(now, track)
-  proved require follows(poses[poses.size - 1], now, track)
-  claim is_unbroken(poses, track) and identical(poses, old poses + [now])
+fn keep(edit poses: List<Pose>, now: Pose, track: Track, drag: F64) {
+  proved require is_unbroken(poses, track, drag) and is_clear_of_ledge(now, track)
+  proved require follows(poses[poses.size - 1], now, track, drag)
+  claim is_unbroken(poses, track, drag) and identical(poses, old poses + [now])
 
   poses.push(now)
 }
 
 fn is_frame_due(last: Pose, now: Pose) -> Bool {
-  is_turning_back = now.energy == 0.0 and now.lean != last.lean
+  is_turning_back = now.energy == 0.0 and (now.lean != last.lean or last.energy != 0.0)
   is_turning_back
     or now.time - last.time >= frame_seconds
     or (now.lean - last.lean).abs() >= frame_angle
@@ -157,6 +198,8 @@ fn is_calm(energy: F64, track: Track, edge: Int) -> Bool {
 // One step of the equation of motion. It's cut short where an edge lands or the body turns back, so
 // the body only goes one way within it. Speeds and angles are measured along that way.
 fn next_swing(now: Pose, track: Track, conditions: Conditions) -> Swing {
+  claim if conditions.drag == 0.0 { result.resistance == 0.0 }
+
   pivot = now.pivot(track)
   sign = now.heading(track).sign
   room = now.room(track)
@@ -179,7 +222,7 @@ fn next_swing(now: Pose, track: Track, conditions: Conditions) -> Swing {
     seconds: taken,
     // A body that turns back is sent past its top, so that it stops just where its energy runs out.
     angle: if end_speed >= 0.0 { angle } else { 2.0 * angle + finest_angle },
-    resistance: pivot.inertia * braking(speed, pull, drag, taken) / gravity,
+    resistance: resistance(pivot, speed, pull, drag, taken),
   }
 }
 
@@ -194,10 +237,11 @@ fn seconds_to_stop(speed: F64, pull: F64, drag: F64) -> F64 {
   if drag == 0.0 { speed / -pull } else { (drag * speed / -pull).log1p() / drag }
 }
 
-// How fast the drag slows the turning, on average: the change of speed that isn't the pull's.
-fn braking(speed: F64, pull: F64, drag: F64, seconds: F64) -> Amount {
+// The energy that the drag takes for each radian, from the change of speed that isn't the pull's.
+fn resistance(pivot: Pivot, speed: F64, pull: F64, drag: F64, seconds: F64) -> Amount {
   if drag == 0.0 or seconds == 0.0 { return 0.0 }
-  max(pull - (speed_after(speed, pull, drag, seconds) - speed) / seconds, 0.0)
+  braking = pull - (speed_after(speed, pull, drag, seconds) - speed) / seconds
+  max(pivot.inertia * braking / gravity, 0.0)
 }
 
 // The seconds and the angle of a swing whose speed changes evenly, or of the part that fits `room`.
