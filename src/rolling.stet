@@ -218,12 +218,17 @@ fn next_swing(now: Pose, track: Track, conditions: Conditions) -> Swing {
     steady_swing(speed, 0.0, min(seconds_to_stop(speed, pull, drag), seconds), room)
   }
 
-  Swing {
-    seconds: taken,
-    // A body that turns back is sent past its top, so that it stops just where its energy runs out.
-    angle: if end_speed >= 0.0 { angle } else { 2.0 * angle + finest_angle },
-    resistance: resistance(pivot, speed, pull, drag, taken),
+  // A body that turns back is sent past its top, so that it stops just where its energy runs out.
+  // One that's slowing is sent far enough to change its lean, or it would keep its last energy.
+  sent = if end_speed < 0.0 {
+    2.0 * angle + finest_angle
+  } else if end_speed < speed {
+    max(angle, finest_angle)
+  } else {
+    angle
   }
+
+  Swing { seconds: taken, angle: sent, resistance: resistance(pivot, speed, pull, drag, taken) }
 }
 
 // Exact for a constant pull, so that it stays stable however strong the drag is.

@@ -103,3 +103,11 @@ test "a roll ends even if rounding has put the balance point outside the outline
   rolled = roll(Track(body, Slope(89.999999)), Conditions { ..no_drag, seconds: 0.3 }, 0.0)
   expect rolled.last().time > 0.1
 }
+
+// Nothing but the drag slows a body that spins on its own balance point.
+test "a spin dies away, even once it's too slow to change the lean" {
+  body = Body(block(40.0, 40.0), 0.000001, [Weight { grams: 1000.0, at: at(40.0, 0.0) }])
+  expect body.balance_point == at(40.0, 0.0)
+  conditions = Conditions { ..usual, drag: each(30.0, 1000.0) }
+  expect roll(Track(body, Slope(0.0)), conditions, -0.01).outcome == :balances
+}
