@@ -1,14 +1,19 @@
 #!/usr/bin/env python3
-"""Plays the built program's SVG as a browser would, and checks the rules on what a viewer sees."""
+"""Plays the built program's SVG as a browser would. What a viewer sees has to keep the rules, and
+be the roll that the report describes."""
 import bisect
 import itertools
 import math
 import os
+import re
 import subprocess
 import xml.etree.ElementTree as ET
 
 SVG = "{http://www.w3.org/2000/svg}"
 SLACK = 0.05  # In pixels. Coordinates are written to two decimal places.
+OPENING = 0.8  # Seconds that the picture waits before the rolls begin.
+SLOW = 2
+LEDGE, START = 800, 330
 
 SHAPES = """
 shape Egg
@@ -24,6 +29,9 @@ shape Toy
 shape Wedge
   outline 1000,1000 1000,1040 1020,1044 1080,1010 1080,1000
   tilt 0 60 -100
+shape Square
+  wheel 60 4
+  tilt 45
 """
 
 
@@ -36,10 +44,25 @@ def points(element):
     return list(zip(flat[::2], flat[1::2]))
 
 
+def turned(degrees, shape):
+    cos, sin = math.cos(math.radians(degrees)), math.sin(math.radians(degrees))
+    return [(x * cos - y * sin, x * sin + y * cos) for x, y in shape]
+
+
+def transforms(element):
+    """The numbers of each step in a transform attribute."""
+    return [numbers(step) for step in re.findall(r"\((.*?)\)", element.get("transform"))]
+
+
+def same_tilt(a, b):
+    return abs((a - b + 180) % 360 - 180) < 0.006
+
+
 class Animation:
     def __init__(self, element):
         self.kind = element.get("type")
         self.is_discrete = element.get("calcMode") == "discrete"
+        self.seconds = float(element.get("dur").removesuffix("s"))
         self.times = [float(time) for time in element.get("keyTimes").split(";")]
         self.values = [numbers(value) for value in element.get("values").split(";")]
         assert self.times == sorted(self.times) and self.times[0] == 0 and self.times[-1] == 1
@@ -57,16 +80,22 @@ class Animation:
         if self.kind == "translate":
             dx, dy = (value + [0])[:2]
             return [(x + dx, y + dy) for x, y in shape]
-        cos, sin = math.cos(math.radians(value[0])), math.sin(math.radians(value[0]))
-        return [(x * cos - y * sin, x * sin + y * cos) for x, y in shape]
+        return turned(value[0], shape)
 
 
 class Stage:
     """The ledge's top is the x axis, and y points down into it."""
 
-    def __init__(self, element):
+    def __init__(self, lane):
+        self.texts = [text.text for text in lane.iter(SVG + "text")]
+        element = lane.find(f"{SVG}g/{SVG}g[@class='stage']")
+        self.slope = transforms(element)[1][0]
+        self.scale = float(element.find(SVG + "rect").get("width")) / LEDGE
+        self.ghost = element.find(f"{SVG}g/{SVG}polygon[@class='ghost']/..")
         groups = [g for g in element.iter(SVG + "g") if g.find(SVG + "animateTransform") is not None]
         self.animations = [Animation(group.find(SVG + "animateTransform")) for group in groups]
+        self.stills = [transforms(group)[0] for group in groups]
+        self.turning = next(each for each in self.animations if each.kind == "rotate")
         self.corners = points(groups[-1].find(SVG + "polygon[@class='body']"))
         circles = groups[-1].findall(SVG + "circle")
         pens = [circle for circle in circles if circle.get("class").startswith("pen")]
@@ -79,6 +108,13 @@ class Stage:
             shape = animation.move(time, shape)
         return shape
 
+    def balance_point(self, time):
+        return self.place(time, [(0, 0)])[0]
+
+    def moment(self, seconds):
+        """When the picture shows that many seconds of the roll."""
+        return (OPENING + seconds * SLOW) / self.turning.seconds
+
     def moments(self):
         """Every key, and a moment between each two."""
         keys = sorted({time for animation in self.animations for time in animation.times})
@@ -86,8 +122,12 @@ class Stage:
 
 
 def check_rolling(stage):
+    def height(time):
+        return -turned(stage.slope, [stage.balance_point(time)])[0][1]
+
     before = stage.place(0, stage.corners)
     for time in stage.moments():
+        assert height(time) < height(0) + SLACK, f"is higher than it began at {time}"
         now = stage.place(time, stage.corners)
         depth = max(y for _, y in now)
         assert abs(depth) < SLACK, f"sinks or floats by {depth} at {time}"
@@ -115,13 +155,121 @@ def check_trails(stage):
             assert gap < 1, f"a trail is {gap} pixels from its pen at {time}"
 
 
-for slope in (0, 3, -25):
+class Told:
+    """What the report says of one roll. `shape` is all that it says of that roll's shape."""
+
+    def __init__(self, shape, line):
+        self.shape = shape
+        self.tilt, self.words = re.fullmatch(r"  From a tilt of (\S+)°: (.*)", line).groups()
+        self.verdict = re.match(r"stays|rests|balances|reaches the \w+|is still", self.words)[0]
+        self.seconds = float(self.find(r"after (\S+) s") or 0)
+        right, left = self.find(r"(\S+) mm to the right"), self.find(r"(\S+) mm to the left")
+        self.distance = float(right or 0) - float(left or 0)
+        self.rocks = 1 if "back once" in self.words else int(self.find(r"rocked (\d+)") or 0)
+
+    def find(self, pattern):
+        match = re.search(pattern, self.words)
+        return match and match[1]
+
+
+def check_shape(stage, told):
+    """The body has the report's corners, around the report's balance point."""
+    count, x, y = re.search(r"(\d+) corners, .* at (\S+),(\S+)\.", told.shape).groups()
+    assert len(stage.corners) == int(count)
+    for edge, from_x, from_y in re.findall(r"^    (\d+)\S* +(\S+),(\S+)", told.shape, re.M):
+        corner = (float(from_x) - float(x), float(y) - float(from_y))
+        assert math.dist([mm * stage.scale for mm in corner], stage.corners[int(edge) - 1]) < SLACK
+
+
+def check_start(stage, told):
+    assert stage.texts[0] == f"From a tilt of {told.tilt}°, it {told.words}"
+    assert same_tilt(stage.turning.at(0)[0], float(told.tilt))
+    assert abs(stage.balance_point(0)[0] - START * stage.scale) < SLACK
+    (dx, dy), (tilt,) = transforms(stage.ghost)
+    ghost = [(x + dx, y + dy) for x, y in turned(tilt, points(stage.ghost[0]))]
+    assert max(map(math.dist, ghost, stage.place(0, stage.corners))) < SLACK
+
+
+def check_distance(stage, told, times):
+    """The reported distance, which is rounded to a tenth of a millimeter, is within those shown."""
+    moved = [stage.balance_point(time)[0] / stage.scale - START for time in times]
+    slack = 0.05 + SLACK / stage.scale
+    assert min(moved) - slack < told.distance < max(moved) + slack, f"{moved} mm: {told.words}"
+
+
+def check_end(stage, told):
+    end = stage.turning.times[-2]
+    assert stage.moment(told.seconds - 0.006) < end < stage.moment(told.seconds + 0.006)
+    assert stage.texts[-1] in (stage.texts[0], f"{told.seconds:.2f} s"), "the charts' time"
+    check_distance(stage, told, [end])
+    for animation, still in zip(stage.animations, stage.stills):
+        assert animation.at(end) == animation.values[-1] == still, "doesn't stay as it ended"
+
+    corners = stage.place(end, stage.corners)
+    down = {index + 1: x for index, (x, y) in enumerate(corners) if abs(y) < SLACK}
+    if told.verdict == "reaches the left":
+        assert min(down.values()) < SLACK
+    elif told.verdict == "reaches the right":
+        assert max(down.values()) > LEDGE * stage.scale - SLACK
+    else:
+        assert all(0 < x < LEDGE * stage.scale for x in down.values())
+
+    if edge := told.find(r"on edge (\d+)"):
+        assert {int(edge), int(edge) % len(corners) + 1} <= down.keys()
+    if tilt := told.find(r"at (\S+)° after"):
+        assert same_tilt(stage.turning.at(end)[0], float(tilt))
+    if corner := told.find(r"on corner (\d+)"):
+        assert list(down) == [int(corner)]
+
+
+def check_rocking(stage, told):
+    """Counts the swings of a degree or more. Each but the first is a rock back."""
+    swings, way, low = 0, 0, stage.turning.values[0][0]
+    high = low
+    for (tilt,) in stage.turning.values:
+        low, high = min(low, tilt), max(high, tilt)
+        if way <= 0 and tilt - low >= 1:
+            swings, way, high = swings + 1, 1, tilt
+        elif way >= 0 and high - tilt >= 1:
+            swings, way, low = swings + 1, -1, tilt
+    assert max(swings - 1, 0) == told.rocks, f"{swings} swings: {told.words}"
+
+
+def run(slope, seconds):
+    """Returns a stage and a part of the report for each roll."""
     with open("scene.txt", "w") as scene:
-        scene.write(f"slope {slope}\ntime 6\nslow 2\n{SHAPES}")
-    subprocess.run([os.environ["PROGRAM"], "scene.txt", "out.svg"], check=True, capture_output=True)
-    groups = ET.parse("out.svg").iter(SVG + "g")
-    stages = [Stage(group) for group in groups if group.get("class") == "stage"]
-    assert len(stages) == 7
-    for stage in stages:
+        scene.write(f"slope {slope}\nledge {LEDGE}\nstart {START}\ntime {seconds}\nslow {SLOW}")
+        scene.write(SHAPES)
+    command = [os.environ["PROGRAM"], "scene.txt", "out.svg"]
+    report = subprocess.check_output(command, encoding="utf-8")
+    picture = ET.parse("out.svg")
+    durations = {each.get("dur") for each in picture.iterfind(".//*[@dur]")}
+    assert len(durations) == 1, "the animations don't share a clock"
+    stages = [Stage(lane) for lane in picture.iterfind(f".//{SVG}text[@class='outcome']/..")]
+    shapes = report.split("\n\n")
+    tolds = [Told(shape, line) for shape in shapes for line in re.findall(r"  From .*", shape)]
+    assert len(stages) == len(tolds) == 8
+    return stages, tolds
+
+
+verdicts = set()
+for slope in (0, 3, 25, -25):
+    stages, tolds = run(slope, 6)
+    for stage, told in zip(stages, tolds):
+        assert stage.slope == slope
         check_rolling(stage)
         check_trails(stage)
+        check_shape(stage, told)
+        check_start(stage, told)
+        check_end(stage, told)
+        check_rocking(stage, told)
+        verdicts.add(told.verdict)
+
+    # A roll that's cut short is reported where the whole roll's picture shows it at that time. It
+    # may fall between two frames, so it's only right to within a third of a frame.
+    for seconds in (0.1, 0.4, 2):
+        for stage, told in zip(stages, run(slope, seconds)[1]):
+            times = [stage.moment(seconds + lag) for lag in (-0.005, 0, 0.005)]
+            check_distance(stage, told, times)
+
+assert len(verdicts) == 6, f"the scenes only reach these outcomes: {verdicts}"
