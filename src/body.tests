@@ -1,3 +1,4 @@
+import ./generated { Sample }
 import ./samples { at, block, points }
 
 test "a plain block balances at its middle" {
@@ -38,4 +39,26 @@ test "a lopsided plate agrees with a count of small squares" {
 test "the balance point may be over a kilometer from the first corner" {
   outline = Outline(points([(-1e6, 0.0), (1e6, -30.0), (1e6, 30.0)]))
   expect Body(outline, 1.0, []).balance_point == at(1e6 / 3.0, 0.0)
+}
+
+// Green's theorem gives a plate's area and moments as sums along its edges, taken about 0,0.
+test "a generated body's balance point and spread agree with sums along its edges" (
+  sample: Sample,
+) {
+  body = sample.track().body
+  var area = 0.0, moment = vec2(0.0, 0.0), inertia = 0.0
+  for edge in 0..body.outline.size() {
+    (from, to) = body.outline.edge(edge)
+    (a, b) = (from.mm(), to.mm())
+    cross = a.x * b.y - a.y * b.x
+    area += cross / 2.0
+    moment += (a + b) * cross / 6.0
+    inertia += (a.dot(a) + a.dot(b) + b.dot(b)) * cross / 12.0
+  }
+
+  (grams, spot) = (body.weights[0].grams, body.weights[0].at.mm())
+  center = (moment * 100.0 / area + spot * grams) / (100.0 + grams)
+  spread = (inertia * 100.0 / area + spot.dot(spot) * grams) / (100.0 + grams) - center.dot(center)
+  expect (body.balance_point.mm() - center).length() < 1e-6
+  expect body.spread.is_near(spread, 1e-6)
 }

@@ -1,3 +1,4 @@
+import math { pi, tau }
 import ./samples { at, block, points }
 
 test "an outline may run either way, and keeps its first corner" {
@@ -55,4 +56,31 @@ test "an accepted outline has only the given points as corners, and holds them a
   outline = Outline(drawn) catch _ { return }
   expect outline.corners.all(corner => drawn.has(corner))
   expect drawn.all(point => outline.contains(point))
+}
+
+// A walk round an outline with no dents never doubles back, turns only one way, and turns once.
+fn has_no_dent(drawn: [Point]) -> Bool {
+  steps = List
+    .filled_by(drawn.size, index => drawn[index].toward(drawn[(index + 1) % drawn.size]))
+    .filter(step => step.length() > 0.0)
+  turns = List.filled_by(steps.size, index => {
+    (a, b) = (steps[index], steps[(index + 1) % steps.size])
+    (a.x * b.y - a.y * b.x).atan2(a.dot(b))
+  })
+
+  turns.all(turn => turn.abs() < pi - 0.01)
+    and turns.sum().abs().is_near(tau, 0.01)
+    and turns.sum(turn => turn.abs()).is_near(tau, 0.01)
+}
+
+test "every path of five points on a small grid is refused just if it has a dent or no area" {
+  for code in 0..9.pow(5) {
+    drawn = List.filled_by(5, index => {
+      cell = code / 9.pow(index) % 9
+      at(F64(cell % 3), F64(cell / 3))
+    })
+
+    is_accepted = (Outline(drawn).size() >= 3) catch _ { false }
+    expect is_accepted == has_no_dent(drawn)
+  }
 }
