@@ -26,6 +26,8 @@
 - The ledge grips perfectly on any slope, and holds the shape down where a real one would hop.
 - A squat shape that would bounce back from a landing stops dead, and then stays or topples.
 - A shape that's trapped on an edge is at rest once it can't rock by a twentieth of a degree.
+- A shape whose balance point is on a corner can spin there until the drag stops it, and then
+  balances.
 - A shape that's let go within a billionth of a radian of balancing on a corner stays there.
 - A roll reaches an end of the ledge when an edge lands with a corner beyond it. The shape is left
   there in the picture, and doesn't fall.

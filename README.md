@@ -66,24 +66,45 @@ when the time is up. Its energy is charted as the height that it could lift the 
 
 ## What's proved, and what's tested
 
-Proved, for every roll that's worked out:
+A roll is a list of poses. These are proved for every roll that's worked out:
 - **No dents.** An outline that's rolled is convex.
 - **No slipping or skipping.** From each pose to the next, the shape either keeps its corner in the
-  same place, or has an edge flat on the ledge and passes to that edge's other end, the edge's length
-  away.
-- **No sinking.** A shape never turns past either edge beside its corner, and no corner is below a
-  ledge whose direction is between those two edges.
-- **No energy gained.** A landing never adds energy of motion, and a turn leaves no more than there
-  was, plus the fall of the balance point or less its rise.
+  same place, or has an edge flat on the ledge and hands the contact over to that edge's other end.
+  That's the edge's length away, to the nearest nanometer, and a hand-over moves no point of the
+  shape. A whole turn is counted just when the contact passes between the last corner and the first.
+- **No sinking.** In every pose, the contact corner is at the level of the ledge, and no corner is
+  below it.
+- **No energy gained.** A shape is let go with no motion. From each pose to the next on one corner,
+  it has no more energy of motion than it had, plus the fall of the balance point or less its rise.
+  A hand-over adds none, and leaves the balance point at exactly the same height. The formula for
+  that rise or fall is only tested.
+- **No energy thrown away.** With `drag 0`, a turn on a corner loses nothing, except that the top of
+  a swing is found to a trillionth of a radian. With any drag, a landing leaves just the share that
+  its edge keeps. That share, and what a drag costs, are only tested.
 - **Resting places.** The edges that are found are exactly those that the balance point is vertically
   above, and a roll only ends at rest with such an edge flat on the ledge. The balance point is
-  rounded to a nanometer for this, and the slope's sine and cosine to 12 places.
+  rounded to a nanometer for this, and the slope's sine and cosine to 12 places. A place is on the
+  brink just if the balance point is exactly above a corner, and otherwise firm just if its lift is
+  at least 2% of its height. Measuring the lift and the height is only tested.
+- **The ends of the ledge.** The contact corner is always on the ledge. A shape that reaches an end
+  has an edge flat with a corner beyond that end. After any other outcome, an edge that's flat is
+  wholly on the ledge. A start is refused just if it would have a contact corner off the ledge.
+- **Time** never runs backward, and a shape is only still moving once the time is up.
+
+Checked as the program runs: a pose's position is worked out from its tilt, and the program stops if
+that would sink a corner while the shape is over a billionth of a radian from lying on an edge.
 
 Only tested:
-- The measurements that those proofs start from: the balance point, each edge's length, the angle at
-  each corner and the rise in a turn. Generated shapes are checked against the rules in the room's
-  own coordinates.
-- The timing, against textbook results for wheels and rocking blocks, and that a shape settles.
-- The classes, reading a scene (including finding an outline's corners and direction), and the report.
+- The measurements that those proofs start from: the balance point, the inertia, the angle at each
+  corner (so also that the angles add up to a whole turn), and the starting pose. Generated shapes
+  are checked against the rules in the room's own coordinates.
+- The motion. Each turn and landing of a generated shape is compared with a finely stepped model, and
+  wheels and rocking blocks with textbook results. Under a heavy drag, a change of speed is only
+  checked to within a step or so.
+- That a roll ends, that a shape settles, and that it's only stopped once it can't rock visibly.
+- Lifts and heights, against generated shapes that are laid down edge by edge.
+- That a scene and its mirror image get mirrored answers.
+- Reading a scene (including finding an outline's corners and direction), and the report.
 - The picture. test/picture.py plays the SVG, and checks at and between its frames that no shape
-  slips, sinks or floats, and that each trail ends at its point.
+  slips, sinks, floats or gets higher than it began, and that each trail ends at its point. It also
+  checks that each roll is the report's, with the same shape, start, end, distance, time and rocking.
