@@ -71,7 +71,9 @@ A roll is a list of poses. These are proved for every roll that's worked out:
 - **No slipping or skipping.** From each pose to the next, the shape either keeps its corner in the
   same place, or has an edge flat on the ledge and hands the contact over to that edge's other end.
   That's the edge's length away, to the nearest nanometer, and a hand-over moves no point of the
-  shape. A whole turn is counted just when the contact passes between the last corner and the first.
+  shape: while an edge is flat, positions are measured from its left end, so that rounding falls in
+  the turn on its right one. A whole turn is counted just when the contact passes between the last
+  corner and the first.
 - **No sinking.** In every pose, the contact corner is at the level of the ledge, and no corner is
   below it.
 - **No energy gained.** A shape is let go with no motion. From each pose to the next on one corner,

@@ -40,11 +40,10 @@ pub proof fn stays_above_ledge(outline: Outline, corner: Int, other: Int, x: Int
   spec late = x * (before.y - here.y) - y * (before.x - here.x)
   spec above = x * (point.y - here.y) - y * (point.x - here.x)
   claim if early >= 0 and late >= 0 { above >= 0 }
-  claim leftward(here, after, point) >= 0
 
-  prove clears_edge(outline.corners, previous(corner, count), count)
   prove clears_edge(outline.corners, corner, count)
   prove leftward(before, here, point) >= 0
+  prove leftward(here, after, point) >= 0
   prove leftward(before, here, after) > 0
 
   // The line's direction is a blend of the directions of the two edges.

@@ -48,14 +48,7 @@ pub fn Placement.lying(outline: Outline, edge: Int, place: Int) -> Placement {
   claim stands_on(result, outline, next(edge, outline.corners.size))
 
   (left, right) = outline.edge(edge)
-  placement = Placement { contact: left, place, along: Direction.between(left, right) }
-  prove every other in 0..outline.corners.size {
-    clearance(placement, outline.corners[other]) >= 0
-  } by {
-    stays_above_ledge(outline, edge, other, placement.along.x, placement.along.y)
-  }
-
-  placement
+  Placement { contact: left, place, along: Direction.between(left, right) }
 }
 
 // The body standing on a corner at a tilt, or none if that would put another corner below the

@@ -315,6 +315,8 @@ fn Pose.top_of_swing(self, pivot: Pivot, losses: Losses, too_far: Amount) -> Amo
   var reached = losses.lean, beyond = too_far
   while not ((beyond - reached).abs() <= finest_angle) {
     invariant reached <= pivot.sweep and beyond <= pivot.sweep
+
+    // The top is always between a lean that the body can reach and one that it can't.
     invariant spare_energy(self, pivot, reached) >= 0.0
     invariant if is_free { not (spare_energy(self, pivot, beyond) >= 0.0) }
 
@@ -322,7 +324,6 @@ fn Pose.top_of_swing(self, pivot: Pivot, losses: Losses, too_far: Amount) -> Amo
     if @energy_at(pivot, losses, middle) >= 0.0 { reached = middle } else { beyond = middle }
   }
 
-  prove is_next_to(beyond, reached)
   reached
 }
 

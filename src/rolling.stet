@@ -72,7 +72,6 @@ pub fn roll(track: Track, conditions: Conditions, tilt: F64) -> Roll {
   var now = Pose.held(track, tilt, conditions.start)
   if not 0 <= now.place <= ledge or now.overhang(track, ledge) is not none { fail OffTheLedge {} }
 
-  spec start = now
   spec drag = conditions.drag
   var poses: List<Pose> = [now]
   loop {
@@ -82,9 +81,6 @@ pub fn roll(track: Track, conditions: Conditions, tilt: F64) -> Roll {
     invariant if drag == 0.0 {
       now.energy == spare_energy(poses[poses.size - 1], track.pivots[now.corner], now.lean)
     }
-
-    invariant identical(poses[0], start)
-    invariant every each in poses { 0 <= each.place <= ledge }
 
     if ending(now, track, ledge, conditions.seconds) is some(outcome) {
       keep(edit poses, now, track, conditions.drag)

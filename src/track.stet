@@ -51,7 +51,6 @@ pub fn Track.new(take body: Body, slope: Slope) -> Track {
   var tilt = heading.y.atan2(heading.x), pivots = List<Pivot>()
   for corner in 0..count {
     invariant pivots.size == corner
-    invariant every done in 1..corner { takes_over(pivots[done - 1], pivots[done]) }
     invariant corner == 0
       or identical(tilt, pivots[corner - 1].first_tilt + pivots[corner - 1].sweep)
 
