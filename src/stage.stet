@@ -53,10 +53,14 @@ fn bounds(study: Study, roll: Roll, ledge: F64) -> Bounds {
   slope = study.track.slope.radians()
   var box = Bounds { low: vec2(0.0, 0.0), high: vec2(0.0, 0.0) }
   box.include(clockwise(vec2(ledge, 0.0), slope))
-  points = outermost_corners(study.track) + study.traces
+
+  // Locating a point is exact and slow, so the others are found by turning them about this one.
+  center = study.track.body.balance_point
+  arms = (outermost_corners(study.track) + study.traces).map(point => center.toward(point))
   for pose in roll.poses {
-    placement = pose.placement(study.track)
-    for point in points { box.include(clockwise(placement.locate(point), slope)) }
+    middle = clockwise(pose.locate(study.track, center), slope)
+    turn = clockwise(vec2(1.0, 0.0), pose.tilt(study.track) + slope)
+    for arm in arms { box.include(middle + arm.rotate(turn)) }
   }
 
   box
