@@ -40,6 +40,7 @@ pub type Roll { pub readonly poses: List<Pose>, pub readonly outcome: Outcome }
 pub type OffTheLedge {}
 
 pub fn roll(track: Track, conditions: Conditions, tilt: F64) -> Roll {
+  // Nothing slips, skips or gains energy, and a hand-over leaves the balance point's height alone.
   claim if succeeds { is_unbroken(result.poses, track, conditions.drag) }
   claim if succeeds {
     every index in 1..result.poses.size {
@@ -49,6 +50,7 @@ pub fn roll(track: Track, conditions: Conditions, tilt: F64) -> Roll {
     }
   }
 
+  // It starts where it's held, stays on the ledge, and ends as its outcome says.
   claim succeeds == is_supported(Pose.held(track, tilt, conditions.start), track, conditions.end())
   claim if succeeds {
     identical(result.poses[0], Pose.held(track, tilt, conditions.start))
