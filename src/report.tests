@@ -45,4 +45,10 @@ test "a tilt that's copied from the table of resting places stays at rest" {
   expect report_on("shape Egg\negg 60 84\ntilt 97.21").contains("stays at rest on edge 19.")
 }
 
+test "so does one whose place is delicate" {
+  egg = "slope 1\nshape Egg\negg 60 80"
+  expect report_on(egg).contains("  5.74°  delicate")
+  expect report_on("{egg}\ntilt 5.74").contains("stays at rest on edge 2.")
+}
+
 expect report_on("shape Wheel\nwheel 80 360").contains("<0.01 mm")
