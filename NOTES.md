@@ -29,6 +29,8 @@
 - A shape whose balance point is on a corner can spin there until the drag stops it, and then
   balances.
 - A shape that's let go within a billionth of a radian of balancing on a corner stays there.
+- A starting tilt that's a resting place's, to the table's two decimal places, lays the shape exactly
+  there, even with whole turns added. A tilt with more places is taken as it is.
 - A roll reaches an end of the ledge when an edge lands with a corner beyond it. The shape is left
   there in the picture, and doesn't fall.
 - A shape whose contact corner would start off the ledge is a mistake in the scene. If it starts on

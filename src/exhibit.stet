@@ -34,13 +34,9 @@ pub fn Exhibit.new(scene: Scene) -> Exhibit {
 
 fn study(shape: Shape, slope: Slope, conditions: Conditions) -> Study {
   track = Track(shape.body, slope)
+  places = rests.find(track)
   runs = shape.tilts.map(tilt => {
-    // Whole turns are taken out first, while that's still exact.
-    roll = rolling.roll(
-      track,
-      conditions,
-      tilt.floor_mod(360.0).to_radians(),
-    ) catch OffTheLedge(_) {
+    roll = rolling.roll(track, conditions, starting_tilt(tilt, places)) catch OffTheLedge(_) {
       message = "at a tilt of {tilt}°, {shape.name} would start off the end of the ledge"
       fail Mistake { line: shape.line, message }
     }
@@ -48,6 +44,14 @@ fn study(shape: Shape, slope: Slope, conditions: Conditions) -> Study {
     Run { tilt, roll }
   })
 
-  places = rests.find(track)
   Study { name: shape.name, track, traces: shape.traces, rests: places, runs }
+}
+
+// In radians. A tilt from the table of resting places lays the body exactly there, since even a
+// drop as small as the table's rounding can carry it off a delicate one.
+fn starting_tilt(degrees: F64, places: [Rest]) -> F64 {
+  if rests.named_by(places, degrees) is some(rest) { return rest.tilt }
+
+  // Whole turns are taken out first, while that's still exact.
+  degrees.floor_mod(360.0).to_radians()
 }

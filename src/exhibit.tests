@@ -10,3 +10,11 @@ expect Exhibit(scene.read("start 500\n{square}")) fails Mistake {
   line: 2,
   message: "at a tilt of 0°, Square would start off the end of the ledge",
 }
+
+// This square is on the brink at a tilt of 36.8699°, and topples from any more.
+test "only a tilt that the table could have given is taken to mean a resting place" {
+  shape = "slope 45\nshape Square\noutline 0,0 40,30 10,70 -30,40\ntilt 36.87 -323.13 36.871 36.88"
+  runs = Exhibit(scene.read(shape)).studies[0].runs
+  expect runs.map(run => run.roll.outcome == :rests(0)) == [true, true, false, false]
+  expect runs[2].roll.first().lean.to_degrees().is_near(36.871 - 0.75.atan().to_degrees(), 1e-9)
+}

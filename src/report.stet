@@ -3,7 +3,7 @@ import printf
 import unicode
 import ./exhibit { Exhibit, Run, Study }
 import ./geometry { Point }
-import ./rests { Rest }
+import ./rests { Rest, tilt_places }
 import ./track { Track }
 
 pub fn write(exhibit: Exhibit) -> Text {
@@ -113,8 +113,8 @@ fn rocking(run: Run, track: Track) -> Text {
 
 // From above -180° up to 180°.
 fn tilt(radians: F64) -> Text {
-  degrees = radians.to_degrees().round_to(2)
-  "{number(180.0 - (180.0 - degrees).floor_mod(360.0), 2)}°"
+  degrees = radians.to_degrees().round_to(tilt_places)
+  "{number(180.0 - (180.0 - degrees).floor_mod(360.0), tilt_places)}°"
 }
 
 fn point(place: Point) -> Text { "{number(place.mm().x, 2)},{number(place.mm().y, 2)}" }

@@ -64,6 +64,24 @@ pub fn find(track: Track) -> List<Rest> {
   rests
 }
 
+// The report gives a rest's tilt in degrees, to this many places.
+pub const tilt_places = 2
+
+// The rest that a tilt in degrees is the rounded tilt of, or the nearest if there are several.
+pub fn named_by(rests: [Rest], degrees: F64) -> Rest? {
+  if degrees.round_to(tilt_places) != degrees { return none }
+  nearest = try rests.min_by(rest => rest.degrees_from(degrees))
+
+  // A tilt that's halfway between two roundings may have been given either.
+  rounding = 0.5 * 0.1.powi(tilt_places) + 1e-9
+  if nearest.degrees_from(degrees) <= rounding { nearest } else { none }
+}
+
+// The short way round.
+fn Rest.degrees_from(self, degrees: F64) -> F64 {
+  ((@tilt.to_degrees() - degrees + 180.0).floor_mod(360.0) - 180.0).abs()
+}
+
 // What the balance point does as the body rolls over one corner, from one edge to the next.
 data Hill { climb: F64, rise: F64 }
 
