@@ -24,11 +24,19 @@ test "lists the resting places, and each outcome" {
 
 test "a wheel takes one row on the level, and has no table on a slope" {
   expect report_on("shape Wheel\nwheel 80").contains("""
-    1-72  -1.74,-39.96  -1.74,-39.96  0° to -5°  delicate  39.96 mm  0.04 mm
+    1-72  -1.74,-39.96  -1.74,-39.96  0° to 355°  delicate  39.96 mm  0.04 mm
     """)
   expect report_on("slope -5\nshape Wheel\nwheel 80").contains("""
     No resting place.
       From a tilt of 0°: reaches the left end after
+    """)
+}
+
+test "the last edge and the first can share a row" {
+  expect report_on("shape Wedge\noutline 0,50 -20,0 20,0").contains("""
+    edge  from   to                 tilt  class    height      lift
+        2     -20,0  20,0                 0°  firm   16.67 mm   9.37 mm
+        3-1   20,0   -20,0  111.8° to 248.2°  firm   12.38 mm  20.95 mm
     """)
 }
 
