@@ -1,5 +1,5 @@
 // Reads the table of resting places back as a user would, and holds the program to what it says.
-import ./exhibit { Exhibit }
+import ./exhibit { Exhibit, Study }
 import ./generated { Incline, Millimeters, Sample }
 import ./report
 import ./scene
@@ -7,8 +7,13 @@ import ./scene
 // An edge, numbered from 0, and the tilt that's printed for it.
 data Entry { edge: Int, tilt: F64 }
 
-// `first` and `last` are the same in a row of one edge.
-data Row { first: Entry, last: Entry }
+// `first` and `last` are the same in a row of one edge. `figures` is the class, height and lift.
+data Row { first: Entry, last: Entry, figures: Text }
+
+// Counts on from the first edge, past the last of the shape's `edges` if need be.
+fn Row.has(self, edge: Int, edges: Int) -> Bool {
+  (edge - @first.edge).floor_mod(edges) <= (@last.edge - @first.edge).floor_mod(edges)
+}
 
 fn rows_of(exhibit: Exhibit) -> List<Row> {
   text = report.write(exhibit)
@@ -16,9 +21,12 @@ fn rows_of(exhibit: Exhibit) -> List<Row> {
     words = line.words().list()
     edges = words[0].split('-').map(word => (word.to_int() else panic("an edge is a number")) - 1)
     tilts = words.filter_map(word => (try word.strip_suffix("°")).to_float())
+    figures_at =
+      1 + (words.find_last_where(word => word.ends_with("°")) else panic("it has a tilt"))
     Row {
       first: Entry { edge: edges[0], tilt: tilts[0] },
       last: Entry { edge: edges[edges.size - 1], tilt: tilts[tilts.size - 1] },
+      figures: words[figures_at..].join(" "),
     }
   })
 }
@@ -33,9 +41,38 @@ fn scene_of(sample: Sample) -> Text {
   "{ledge_of(sample.slope)}outline {corners.join(" ")}\n{weights.join("\n")}"
 }
 
-// A shape that moves at all may be lost from a delicate place, so it has to lie quite still.
 fn check_table(text: Str) {
-  entries = rows_of(Exhibit(scene.read(text))).flat_map(row => [row.first, row.last])
+  exhibit = Exhibit(scene.read(text))
+  rows = rows_of(exhibit)
+  check_rows(rows, exhibit.studies[0])
+  check_starts(rows, text)
+}
+
+// The rows give each resting place once and no other edge, and alike neighbors aren't kept apart.
+fn check_rows(rows: [Row], study: Study) {
+  edges = study.track.edges.size
+  for edge in 0..edges {
+    expect rows.count(row => row.has(edge, edges)) == study.rests.count(rest => rest.edge == edge)
+  }
+
+  for row in rows {
+    expect -180.0 < row.first.tilt <= 180.0
+    for rest in study.rests.filter(rest => row.has(rest.edge, edges)) {
+      lowest = row.first.tilt - 0.006
+      expect lowest + (rest.tilt.to_degrees() - lowest).floor_mod(360.0) < row.last.tilt + 0.006
+      expect row.figures.starts_with("{rest.class.label} {rest.height.to_fixed(2)} mm")
+      expect rest.lift < 0.01 or row.figures.ends_with(" {rest.lift.to_fixed(2)} mm")
+    }
+
+    if rows.first_where(other => other.first.edge == (row.last.edge + 1) % edges) is some(after) {
+      expect after == row or after.figures != row.figures
+    }
+  }
+}
+
+// A shape that moves at all may be lost from a delicate place, so it has to lie quite still.
+fn check_starts(rows: [Row], text: Str) {
+  entries = rows.flat_map(row => [row.first, row.last])
   if entries.is_empty() { return }
   tilts = entries.map(entry => "{entry.tilt}")
   runs = Exhibit(scene.read("{text}\ntilt {tilts.join(" ")}")).studies[0].runs
