@@ -41,6 +41,7 @@
 - A toy always has an odd number of corners, so an even number is raised by one.
 - A curve is rolled as the polygon that stands for it, so one smooth resting position often shows as
   a few neighboring edges, of which only the lowest can be firm.
-- Neighboring resting edges with the same class, height and lift share a row of the report.
+- Neighboring resting edges with the same class, height and lift share a row of the report. It runs
+  counterclockwise, so its edges may be "72-2", and its tilts run upward, as in "0° to 355°".
 - "Having rocked" counts the times that a shape turned back by a degree or more.
 - The picture replaces any file of its name, apart from the scene itself.

@@ -2,7 +2,7 @@
 import printf
 import unicode
 import ./exhibit { Exhibit, Run, Study }
-import ./geometry { Point }
+import ./geometry { Point, next }
 import ./rests { Rest, tilt_places }
 import ./track { Track }
 
@@ -44,21 +44,37 @@ pub fn count_rests(study: Study) -> Text {
   study.rests.size.with_noun("resting place", "resting places")
 }
 
-// Neighboring edges that are alike share a row, so that a wheel takes one line.
 fn rest_table(study: Study) -> Text {
   var rows: List<List<Text>> = [["edge", "from", "to", "tilt", "class", "height", "lift"]]
-  var first = 0
-  for index, rest in study.rests {
-    if study.rests.get(index + 1) is some(after) and is_alike(rest, after) { continue }
-    rows.push(rest_row(study.rests[first], rest, study.track))
-    first = index + 1
-  }
-
+  for group in groups(study) { rows.push(rest_row(group.first, group.last, study.track)) }
   unicode.format_table(rows, [:left, :left, :left, :right, :left, :right, :right])
 }
 
-fn is_alike(rest: Rest, after: Rest) -> Bool {
-  after.edge == rest.edge + 1 and figures(rest) == figures(after)
+// The resting places from one edge counterclockwise to another.
+data Group { first: Rest, last: Rest }
+
+// Neighboring edges that are alike share a row, so that a wheel takes one line.
+fn groups(study: Study) -> List<Group> {
+  var found = List<Group>()
+  for rest in study.rests {
+    if edit found.last() is some(group) and is_alike(group.last, rest, study.track) {
+      group.last = rest
+    } else {
+      found.push(Group { first: rest, last: rest })
+    }
+  }
+
+  // The last edge and the first are neighbors too.
+  if found.size > 1 and is_alike(found[found.size - 1].last, found[0].first, study.track) {
+    opening = found.remove(0)
+    found[found.size - 1].last = opening.last
+  }
+
+  found
+}
+
+fn is_alike(rest: Rest, after: Rest, track: Track) -> Bool {
+  after.edge == next(rest.edge, track.edges.size) and figures(rest) == figures(after)
 }
 
 fn figures(rest: Rest) -> List<Text> {
@@ -72,7 +88,7 @@ fn rest_row(first: Rest, last: Rest, track: Track) -> List<Text> {
     if is_single { "{first.edge + 1}" } else { "{first.edge + 1}-{last.edge + 1}" },
     point(track.body.outline.edge(first.edge).0),
     point(track.body.outline.edge(last.edge).1),
-    if is_single { tilt(first.tilt) } else { "{tilt(first.tilt)} to {tilt(last.tilt)}" },
+    if is_single { tilt(first.tilt) } else { tilt_range(first.tilt, last.tilt) },
   ]
 
   naming + figures(first)
@@ -113,8 +129,20 @@ fn rocking(run: Run, track: Track) -> Text {
 
 // From above -180° up to 180°.
 fn tilt(radians: F64) -> Text {
-  degrees = radians.to_degrees().round_to(tilt_places)
-  "{number(180.0 - (180.0 - degrees).floor_mod(360.0), tilt_places)}°"
+  degrees = radians.to_degrees()
+  "{number(degrees - extra_turns(degrees), tilt_places)}°"
+}
+
+// The range runs upward, past 180° if need be, so that it holds every tilt on the way.
+fn tilt_range(first: F64, last: F64) -> Text {
+  from = first.to_degrees()
+  to = from + (last - first).to_degrees().floor_mod(360.0)
+  "{tilt(first)} to {number(to - extra_turns(from), tilt_places)}°"
+}
+
+// The whole turns, in degrees, that are taken off a tilt to print it.
+fn extra_turns(degrees: F64) -> F64 {
+  360.0 * ((degrees.round_to(tilt_places) - 180.0) / 360.0).ceil()
 }
 
 fn point(place: Point) -> Text { "{number(place.mm().x, 2)},{number(place.mm().y, 2)}" }
