@@ -22,3 +22,8 @@ printf 'slope 20\nshape Wheel\nwheel 1000 20000\n' > large.txt
 "$PROGRAM" large.txt large.svg > out
 expect_text '20000 corners'
 expect_text 'reaches the right end'
+
+# A finely traced outline that can rest on every edge. It takes about a second.
+printf 'shape Wheel\nwheel 10000 100000\n' > fine.txt
+timeout 30 "$PROGRAM" fine.txt fine.svg > out || { echo "100,000 corners: exit code $?"; exit 1; }
+expect_text '100,000 resting places'
