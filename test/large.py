@@ -1,0 +1,46 @@
+#!/usr/bin/env python3
+"""Makes each part of a scene very large in turn. Each case takes a second or two, and would take
+many minutes if any work grew with the square of that part."""
+import os
+import subprocess
+import sys
+
+MANY = 200_000
+SECONDS = 30
+
+# A bowl whose corners are exactly on a parabola, so that rounding can't dent it.
+BOWL = [f"outline {x}e-1,{x * x}e-6" for x in range(-MANY // 2, MANY // 2)]
+SQUARE = "outline 0,0 40,0 40,40 0,40"
+
+# The slope, the lines of the shapes, the exit code, and some of what's printed.
+CASES = {
+    "a level wheel": (0, [f"wheel 100000 {MANY}"], 0, "200,000 resting places"),
+    "a nearly level wheel": (0.000001, [f"wheel 100000 {MANY}"], 0, "200,000 resting places"),
+    "an egg": (3, [f"egg 100000 130000 {MANY}"], 0, "200000 corners"),
+    "a toy": (-3, [f"toy 100000 160000 {MANY}", "weight 300 at 0,-30000"], 0, "200001 corners"),
+    "an outline": (0, BOWL, 0, "200000 corners"),
+    "a late dent": (0, [*BOWL, "outline 0,9000"], 1, "crosses itself at 0,9000"),
+    "an outline given twice": (0, BOWL + BOWL, 1, "crosses itself"),
+    "weights": (0, [SQUARE, *["weight 1 at 10,10"] * MANY], 0, "point at 10,10."),
+    "traces": (0, [SQUARE, *["trace 10,10"] * (MANY // 4)], 0, "stays at rest"),
+    "tilts": (0, [SQUARE, *["tilt 90"] * (MANY // 20)], 0, "stays at rest on edge 2"),
+    "shapes": (0, [SQUARE, *["shape Another", SQUARE] * (MANY // 40)], 0, "Another"),
+}
+
+
+def trouble(slope, lines, exit_code, words):
+    with open("scene.txt", "w") as scene:
+        scene.write("\n".join([f"slope {slope}", "time 1", "shape Large", *lines]))
+    command = [os.environ["PROGRAM"], "scene.txt", "out.svg"]
+    try:
+        result = subprocess.run(command, capture_output=True, encoding="utf-8", timeout=SECONDS)
+    except subprocess.TimeoutExpired:
+        return f"took over {SECONDS} s"
+    printed = result.stdout + result.stderr
+    if result.returncode != exit_code or words not in printed:
+        return f"exited with {result.returncode}: {printed[:300]}"
+
+
+troubles = [f"{name}: {found}" for name, case in CASES.items() if (found := trouble(*case))]
+if troubles:
+    sys.exit("\n".join(troubles))
