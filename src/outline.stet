@@ -71,20 +71,27 @@ fn Outline.of_corners(take corners: List<Point>) -> Outline {
   // A corner that turns the wrong way is the most useful one to name, so those are looked for
   // first.
   for edge in 0..count {
+    invariant every done in 0..min(edge, count - 2) { in_turn(corners, done, done + 1, done + 2) }
+
     end = next(edge, count)
     if not is_inside_edge(corners, edge, next(end, count)) { fail Flaw.dent(corners[end]) }
   }
 
-  // An outline can turn left at every corner and still cross itself, as a star does.
-  for edge in 0..count {
-    invariant every done in 0..edge { clears_edge(corners, done, count) }
+  // An outline can turn left at every corner and still cross itself, as a star does. It can't if
+  // the other corners are all inside the first edge, and the first corner sees them in order.
+  for other in 2..count {
+    invariant every done in 2..other { in_turn(corners, 0, 1, done) }
 
-    for other in 0..count {
-      if other == edge or other == next(edge, count) { continue }
-      if not is_inside_edge(corners, edge, other) { fail Flaw.dent(corners[other]) }
-    }
+    if not is_inside_edge(corners, 0, other) { fail Flaw.dent(corners[other]) }
   }
 
+  for edge in 1..count - 1 {
+    invariant every done in 1..edge { in_turn(corners, 0, done, done + 1) }
+
+    if not is_inside_edge(corners, edge, 0) { fail Flaw.dent(corners[edge]) }
+  }
+
+  proof fan_is_convex(corners)
   Outline { corners }
 }
 
@@ -149,4 +156,90 @@ pub fn Outline.perimeter(self) -> F64 {
   }
 
   total
+}
+
+// What `of_corners` checks. The rest of this file proves that it's enough.
+spec fn is_fan(corners: [Point]) -> Bool {
+  corners.size >= 3
+    and (every edge in 0..corners.size - 2 { in_turn(corners, edge, edge + 1, edge + 2) })
+    and (every other in 2..corners.size { in_turn(corners, 0, 1, other) })
+    and every edge in 1..corners.size - 1 { in_turn(corners, 0, edge, edge + 1) }
+}
+
+spec fn in_turn(corners: [Point], a: Int, b: Int, c: Int) -> Bool {
+  0 <= a < b < c < corners.size and is_counterclockwise(corners[a], corners[b], corners[c])
+}
+
+proof fn fan_is_convex(corners: [Point]) {
+  require is_fan(corners)
+  claim is_convex(corners)
+
+  spec last = corners.size - 1
+  prove every edge in 0..corners.size { clears_edge(corners, edge, corners.size) } by {
+    if edge == last {
+      prove every other in 1..last { in_turn(corners, 0, other, last) } by {
+        first_sees_in_order(corners, other, last)
+      }
+    } else {
+      prove every other in 0..edge { in_turn(corners, other, edge, edge + 1) } by {
+        clears_earlier(corners, edge, other)
+      }
+
+      prove every other in edge + 2..corners.size { in_turn(corners, edge, edge + 1, other) } by {
+        clears_later(corners, edge, other)
+      }
+    }
+  }
+}
+
+proof fn first_sees_in_order(corners: [Point], a: Int, b: Int) {
+  require is_fan(corners), 0 < a < b < corners.size
+  decreases b
+  claim in_turn(corners, 0, a, b)
+
+  if 1 < a < b - 1 {
+    first_sees_in_order(corners, a, b - 1)
+    prove in_turn(corners, 0, 1, a) and in_turn(corners, 0, 1, b - 1) and in_turn(corners, 0, 1, b)
+    prove in_turn(corners, 0, b - 1, b)
+    rays(corners[0], corners[1], corners[a], corners[b - 1], corners[b])
+  }
+}
+
+proof fn clears_later(corners: [Point], edge: Int, other: Int) {
+  require is_fan(corners), 0 <= edge, edge + 1 < other < corners.size
+  decreases other - edge
+  claim in_turn(corners, edge, edge + 1, other)
+
+  if edge > 0 and other > edge + 2 {
+    clears_later(corners, edge + 1, other)
+    first_sees_in_order(corners, edge + 1, other)
+    prove in_turn(corners, 0, edge, edge + 1) and in_turn(corners, 0, edge + 1, edge + 2)
+    prove in_turn(corners, edge, edge + 1, edge + 2)
+    rays(corners[edge + 1], corners[edge + 2], corners[other], corners[0], corners[edge])
+  }
+}
+
+proof fn clears_earlier(corners: [Point], edge: Int, other: Int) {
+  require is_fan(corners), 0 <= other < edge < corners.size - 1
+  decreases edge
+  claim in_turn(corners, other, edge, edge + 1)
+
+  if 0 < other < edge - 1 {
+    clears_earlier(corners, edge - 1, other)
+    first_sees_in_order(corners, other, edge)
+    prove in_turn(corners, 0, edge - 1, edge) and in_turn(corners, 0, edge, edge + 1)
+    prove in_turn(corners, edge - 1, edge, edge + 1)
+    rays(corners[edge], corners[edge + 1], corners[0], corners[other], corners[edge - 1])
+  }
+}
+
+// Of four rays from a hub, take all pairs but one. If each of those is in counterclockwise order,
+// then so is that one.
+proof fn rays(hub: Point, a: Point, b: Point, c: Point, d: Point) {
+  require is_counterclockwise(hub, a, b), is_counterclockwise(hub, b, c)
+  require is_counterclockwise(hub, c, d), is_counterclockwise(hub, a, d)
+  claim is_counterclockwise(hub, a, c) == is_counterclockwise(hub, b, d)
+
+  prove leftward(hub, a, c) * leftward(hub, b, d)
+    == leftward(hub, a, b) * leftward(hub, c, d) + leftward(hub, a, d) * leftward(hub, b, c)
 }

@@ -36,6 +36,11 @@ test "a star, a spike and a double loop are refused" {
   expect Outline(square + square) fails Flaw.dent(_)
 }
 
+test "so is a loop that's clear of the first edge" {
+  curl = [(0, 0), (9, 0), (9, 8), (3, 8), (3, 3), (7, 3), (7, 9), (0, 9)]
+  expect Outline(curl.map(((x, y)) => Point { x, y })) fails Flaw.dent(Point { x: 3, y: 8 })
+}
+
 test "an outline needs an area" {
   line = points([(0.0, 0.0), (1.0, 1.0), (2.0, 2.0)])
   expect Outline(line[..each(0..=3)]) fails Flaw.no_area
