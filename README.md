@@ -49,9 +49,9 @@ Lengths are in millimeters, masses in grams and angles in degrees. In an outline
 | `tilt DEGREES ...` | clockwise, against the ledge. It's let go once from each | 0 |
 | `trace X,Y ...` | points to follow, besides the balance point | the farthest corner |
 
-Numbers are read to six decimal places, and can be up to a million either way. An outline of 20,000
-corners takes a second or two, and one of 100,000 about half a minute. The picture grows with the
-motion in it: the examples are under a megabyte, but an hour of rocking is over a hundred.
+Numbers are read to six decimal places, and can be up to a million either way. An outline of 100,000
+corners takes about a second. The picture grows with the corners and the motion in it, and has no
+limit: the examples are under a megabyte, but an hour of rocking can be over a hundred.
 
 ## The results
 

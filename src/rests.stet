@@ -1,7 +1,8 @@
 // Lists a body's resting places, and says how safe each one is.
-import ./geometry { next, previous }
+import ./geometry { next }
 import ./slope { is_above_edge, is_above_end }
-import ./track { Pivot, Track }
+import ./terrain { Stretch, Terrain }
+import ./track { Track }
 
 pub table Class | label: Str {
   firm          | "firm"
@@ -20,10 +21,6 @@ pub data Rest {
 // A rest is firm if its lift is at least this share of its height.
 const firm_share = 0.02
 
-// Places whose heights differ by less than this many millimeters count as level with each other, so
-// that rounding doesn't make one side of a symmetric shape the lower one.
-const level = 1e-4
-
 pub fn find(track: Track) -> List<Rest> {
   claim every rest in result {
     0 <= rest.edge < track.edges.size and is_above_edge(track.slope, track.body, rest.edge)
@@ -38,16 +35,16 @@ pub fn find(track: Track) -> List<Rest> {
       and (rest.class == :brink or (rest.class == :firm) == (rest.lift >= 0.02 * rest.height))
   }
 
-  rightward = track.pivots.map(pivot => hill(pivot, 0.0, pivot.sweep))
-  leftward = track.pivots.map(pivot => hill(pivot, pivot.sweep, 0.0))
+  rightward = Terrain(track.pivots.map(pivot => Stretch.over(pivot, 0.0, pivot.sweep)))
+  leftward = Terrain(track.pivots.reversed().map(pivot => Stretch.over(pivot, pivot.sweep, 0.0)))
   var rests = List<Rest>()
   for edge in 0..track.edges.size {
     stance = track.slope.stance(track.body, edge)
     if stance == :tips { continue }
     height = track.height_on(edge)
     lift = min(
-      lift_to_escape(rightward, next(edge, track.edges.size), next),
-      lift_to_escape(leftward, edge, previous),
+      rightward.lift_to_escape(next(edge, track.edges.size)),
+      leftward.lift_to_escape(track.edges.size - 1 - edge),
     )
 
     class: Class = if stance == :brink {
@@ -80,26 +77,4 @@ pub fn named_by(rests: [Rest], degrees: F64) -> Rest? {
 // The short way round.
 fn Rest.degrees_from(self, degrees: F64) -> F64 {
   ((@tilt.to_degrees() - degrees + 180.0).floor_mod(360.0) - 180.0).abs()
-}
-
-// What the balance point does as the body rolls over one corner, from one edge to the next.
-data Hill { climb: F64, rise: F64 }
-
-fn hill(pivot: Pivot, from: F64, to: F64) -> Hill {
-  Hill { climb: pivot.climb(from, to), rise: pivot.rise(from, to) }
-}
-
-// The highest that the balance point gets on the way to a lower place, or else all the way round.
-// Looking past the nearest corner matters for a round shape: a weighted toy tips off its bottom
-// edge at a touch, but it always comes back.
-fn lift_to_escape(hills: [Hill], first: Int, onward: fn(Int, Int) -> Int) -> F64 {
-  var corner = first, height = 0.0, highest = 0.0
-  for _ in 0..hills.size {
-    highest = max(highest, height + hills[corner].climb)
-    height += hills[corner].rise
-    if height < -level { break }
-    corner = onward(corner, hills.size)
-  }
-
-  highest
 }

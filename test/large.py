@@ -1,5 +1,5 @@
 #!/usr/bin/env python3
-"""Makes each part of a scene very large in turn. Each case takes a second or two, and would take
+"""Makes each part of a scene very large in turn. Each case takes about a second, and would take
 many minutes if any work grew with the square of that part."""
 import os
 import subprocess
