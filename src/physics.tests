@@ -53,6 +53,26 @@ test "a shape never slips, sinks, skips a corner or gains energy" (
   }
 }
 
+// The claims let a roll end this way wherever the shape is still for a moment.
+test "a shape that's let go on a corner balances just if its balance point is above it" (
+  sample: Sample,
+) {
+  track = sample.track()
+  conditions = Conditions { ledge: 2000.0, start: 1000.0, drag: 0.5, seconds: 0.2 }
+  miss = each(0.0, 1e-8, -1e-8, 0.01, -0.01)
+  for corner in track.body.outline.corners.first_items(8) {
+    arm = track.body.balance_point.mm() - corner.mm()
+    upright = -arm.x.atan2(arm.y) - track.slope.degrees.to_radians()
+    rolled = rolling.roll(track, conditions, upright + miss)
+    if track.body.outline.corners[rolled.first().corner] != corner { continue }
+
+    // Lying flat, it rests on the brink instead.
+    if rolled.first().flat_edge(track) is none {
+      expect (rolled.outcome == :balances) == (miss == 0.0)
+    }
+  }
+}
+
 test "a roll reaches an end just if an edge lands with a corner beyond it" (
   sample: Sample,
   tilt: Tilt,
