@@ -4,8 +4,33 @@ import server/scenarios { CommandResult, check_all_or_nothing, read_file, run_co
 const square = "shape Square\noutline 0,0 10,0 10,10 0,10\n"
 const dented = "shape Flag\noutline 0,0 4,0 4,4 2,1 0,4\n"
 
+// Uses every keyword, so that a thorough run has them all to damage.
+const everything = """
+  # A comment.
+  title All sorts
+  slope 4
+  ledge 600
+  start 140
+  drag 0.8
+  time .1
+  slow 2
+  shape Wedge
+    outline 0,0 80,0 80,10
+    outline 0,40
+    mass 40
+    weight 120 at 20,10
+    tilt 10 -60
+    trace 0,40
+  shape Wheel
+    wheel 70 8
+  shape Egg
+    egg 60 80 9
+  shape Toy
+    toy 60 96 7
+  """
+
 fn with_tool(steps: fn()) {
-  files = [("square", square), ("dented", dented), ("empty", "")]
+  files = [("square", square), ("dented", dented), ("empty", ""), ("all", everything)]
   scenarios.run(main, autostart: false, files: files.map(x => (x.0, x.1.bytes)), steps)
 }
 
@@ -21,6 +46,14 @@ test "prints the report, and saves the picture" with scenarios {
     expect read_file("out.svg") is some(svg)
       and svg.starts_with("<svg ")
       and svg.ends_with("</svg>\n")
+  })
+}
+
+test "takes a scene that uses every keyword" with scenarios {
+  with_tool(() => {
+    result = run_command("all out.svg")
+    expect result.exit_code == 0 and result.stderr == ""
+    expect result.stdout.starts_with("All sorts\n") and result.stdout.count("From a tilt") == 5
   })
 }
 
