@@ -64,7 +64,8 @@ fn read_outline(lines: [Line]) -> Outline {
     match flaw {
       :no_area => fail first.mistake("the outline needs three corners that aren't in a line")
       :dent(point) => {
-        line = lines.first_where(line => line.to_points().has(point)) else first
+        line = lines.first_where(line => line.to_points().has(point))
+          else panic("a dent is at a given point")
         fail line.mistake("the outline has a dent or crosses itself at {point}")
       }
     }
