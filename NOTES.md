@@ -7,6 +7,20 @@
   that resting place is called "on the brink".
 - **Is "the same ledge" shared at the same time?** Here each shape rolls alone on its own copy of
   the ledge, at one scale and by one clock, so shapes never collide.
+- **Should a tie allow for rounding?** Here corners are rounded to a nanometer, and then judged
+  exactly. So `wheel 60 6` on `slope 30` has four delicate places, where a true hexagon has six on
+  the brink, and on the level it balances from a tilt of 90 but falls from 30. A margin would mend
+  that, but would list edges that the balance point isn't quite above. Likewise, a rounded point
+  along a straight edge can be refused as a dent.
+- **Is a place firm if a nudge moves the shape to another of the same height?** Here it can be, as
+  a lift only counts the way to a lower place. So `toy 60 62` on the level is firm on either side,
+  with a lift of 2.01 mm, though about 0.3 mm would roll it over to the other.
+- **Should a shape that sticks out over an end stay there?** Here the roll "reaches the end" even
+  if a plank lands with only its last millimeter beyond it, where a real one would lie still.
+- **Should it warn where a real shape would slide or hop?** Here it doesn't, so a plank rests on a
+  slope of 80°.
+- **Should the picture have a size limit?** Here it has none, and a 2,001-corner toy that rocks for
+  an hour makes 156 MB. A limit would have to refuse the scene or cut the roll short.
 
 ## Rules that must always hold
 1. A shape never slips: the corner that it stands on stays put, and the next one lands exactly an
@@ -40,7 +54,8 @@
 - A weight has to be inside its outline or on it, but a traced point may be anywhere.
 - A toy always has an odd number of corners, so an even number is raised by one.
 - A curve is rolled as the polygon that stands for it, so one smooth resting position often shows as
-  a few neighboring edges, of which only the lowest can be firm.
+  a few neighboring edges, of which only the lowest, and any that are level with it, can be firm.
+- For a lift, places whose heights are within 0.0001 mm count as level with each other.
 - Neighboring resting edges with the same class, height and lift share a row of the report. It runs
   counterclockwise, so its edges may be "72-2", and its tilts run upward, as in "0° to 355°".
 - "Having rocked" counts the times that a shape turned back by a degree or more.

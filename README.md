@@ -58,8 +58,10 @@ limit: the examples are under a megabyte, but an hour of rocking can be over a h
 Edges are numbered counterclockwise, and edge 1 begins at the outline's first corner. A resting
 place has a **tilt**, which you can give as a starting tilt, the **height** of the balance point
 above the ledge, and a **lift**: how far the balance point has to rise before the shape can get to
-somewhere lower, or roll right over. It's **firm** if the lift is at least 2% of the height,
+somewhere lower, or roll a whole turn. It's **firm** if the lift is at least 2% of the height,
 **delicate** if it's less, and **on the brink** if the balance point is exactly above a corner.
+Corners are rounded to a nanometer, so an exact tie, such as a hexagon on a slope of 30°, can fall
+differently on each edge.
 
 A roll ends when the shape rests on an edge, balances on a corner or reaches an end of the ledge, or
 when the time is up. Its energy is charted as the height that it could lift the shape.
@@ -84,10 +86,10 @@ A roll is a list of poses. These are proved for every roll that's worked out:
   a swing is found to a trillionth of a radian. With any drag, a landing leaves just the share that
   its edge keeps. That share, and what a drag costs, are only tested.
 - **Resting places.** The edges that are found are exactly those that the balance point is vertically
-  above, and a roll only ends at rest with such an edge flat on the ledge. The balance point is
-  rounded to a nanometer for this, and the slope's sine and cosine to 12 places. A place is on the
-  brink just if the balance point is exactly above a corner, and otherwise firm just if its lift is
-  at least 2% of its height. Measuring the lift and the height is only tested.
+  above, and a roll only ends at rest with such an edge flat on the ledge. The corners and the
+  balance point are rounded to a nanometer for this, and the slope's sine and cosine to 12 places. A
+  place is on the brink just if the balance point is exactly above a corner, and otherwise firm just
+  if its lift is at least 2% of its height. Measuring the lift and the height is only tested.
 - **The ends of the ledge.** The contact corner is always on the ledge. A shape that reaches an end
   has an edge flat with a corner beyond that end. After any other outcome, an edge that's flat is
   wholly on the ledge. A start is refused just if it would have a contact corner off the ledge.
@@ -103,10 +105,14 @@ Only tested:
 - The motion. Each turn and landing of a generated shape is compared with a finely stepped model, and
   wheels and rocking blocks with textbook results. Under a heavy drag, a change of speed is only
   checked to within a step or so.
-- That a roll ends, that a shape settles, and that it's only stopped once it can't rock visibly.
+- That a roll ends, that a shape settles, and that it's only stopped once it can't rock visibly, or
+  has its balance point above the corner that it stands on.
+- Where a pose puts each point of the shape, beyond its not being below the ledge. The distance in
+  the report, the traced paths and the energy chart come from that.
 - Lifts and heights, against generated shapes that are laid down edge by edge.
 - That a scene and its mirror image get mirrored answers.
-- Reading a scene (including finding an outline's corners and direction), and the report.
+- Reading a scene (including finding an outline's corners and direction), and the report. Its table
+  is read back, and a shape that's started from a tilt in it has to lie still.
 - The picture. test/picture.py plays the SVG, and checks at and between its frames that no shape
   slips, sinks, floats or gets higher than it began, and that each trail ends at its point. It also
   checks that each roll is the report's, with the same shape, start, end, distance, time and rocking.
