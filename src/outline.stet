@@ -199,8 +199,6 @@ proof fn first_sees_in_order(corners: [Point], a: Int, b: Int) {
 
   if 1 < a < b - 1 {
     first_sees_in_order(corners, a, b - 1)
-    prove in_turn(corners, 0, 1, a) and in_turn(corners, 0, 1, b - 1) and in_turn(corners, 0, 1, b)
-    prove in_turn(corners, 0, b - 1, b)
     rays(corners[0], corners[1], corners[a], corners[b - 1], corners[b])
   }
 }
@@ -227,19 +225,19 @@ proof fn clears_earlier(corners: [Point], edge: Int, other: Int) {
   if 0 < other < edge - 1 {
     clears_earlier(corners, edge - 1, other)
     first_sees_in_order(corners, other, edge)
-    prove in_turn(corners, 0, edge - 1, edge) and in_turn(corners, 0, edge, edge + 1)
     prove in_turn(corners, edge - 1, edge, edge + 1)
     rays(corners[edge], corners[edge + 1], corners[0], corners[other], corners[edge - 1])
   }
 }
 
-// Of four rays from a hub, take all pairs but one. If each of those is in counterclockwise order,
-// then so is that one.
+// Four rays leave a hub in counterclockwise order. If the second and fourth are less than half a
+// turn apart, then so are the first and third, and the other way round.
 proof fn rays(hub: Point, a: Point, b: Point, c: Point, d: Point) {
   require is_counterclockwise(hub, a, b), is_counterclockwise(hub, b, c)
   require is_counterclockwise(hub, c, d), is_counterclockwise(hub, a, d)
   claim is_counterclockwise(hub, a, c) == is_counterclockwise(hub, b, d)
 
+  // The right side is positive, so the two factors on the left have the same sign.
   prove leftward(hub, a, c) * leftward(hub, b, d)
     == leftward(hub, a, b) * leftward(hub, c, d) + leftward(hub, a, d) * leftward(hub, b, c)
 }
