@@ -34,6 +34,7 @@ Lengths are in millimeters, masses in grams and angles in degrees. In an outline
 | `slope DEGREES` | how steeply it falls to the right, or if negative, to the left | 0 |
 | `ledge MM` | its length | 3 turns of the largest shape |
 | `start MM` | from its left end to each balance point | a quarter of the way down, or the middle if it's level |
+| `stop SIDE [BOUNCE]` | a wall at the `left` or `right` end, with a line for each. The bounce is from 0 to 1 | no stops, and a bounce of 0.5 |
 | `drag RATE` | how fast turning dies away, per second, besides what each landing costs | 0.8 |
 | `time SECONDS` | how long to watch | 20 |
 | `slow FACTOR` | plays the picture that many times slower | 1 |

@@ -11,6 +11,8 @@ const everything = """
   slope 4
   ledge 600
   start 140
+  stop left
+  stop right 0.3
   drag 0.8
   time .1
   slow 2

@@ -40,8 +40,9 @@ pub fn draw(exhibit: Exhibit) -> Text {
 }
 
 fn subtitle(exhibit: Exhibit) -> Text {
-  if exhibit.slowdown == 1.0 { return report.setting(exhibit) }
-  "{report.setting(exhibit)} Each second takes {report.number(exhibit.slowdown, 6)} s to play."
+  setting = report.setting(exhibit).join(" ")
+  if exhibit.slowdown == 1.0 { return setting }
+  "{setting} Each second takes {report.number(exhibit.slowdown, 6)} s to play."
 }
 
 fn legend() -> Html {

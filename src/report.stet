@@ -3,11 +3,12 @@ import printf
 import unicode
 import ./exhibit { Exhibit, Run, Study }
 import ./geometry { Point, next }
+import ./pose { Way }
 import ./rests { Rest, tilt_places }
 import ./track { Track }
 
 pub fn write(exhibit: Exhibit) -> Text {
-  var text = "{printf.replace_control_chars(exhibit.title)}\n{setting(exhibit)}\n"
+  var text = "{printf.replace_control_chars(exhibit.title)}\n{setting(exhibit).join("\n")}\n"
   for study in exhibit.studies {
     text.add("\n{printf.replace_control_chars(study.name)}\n")
     for line in details(study) { text.add("  {line}\n") }
@@ -16,7 +17,17 @@ pub fn write(exhibit: Exhibit) -> Text {
   text
 }
 
-pub fn setting(exhibit: Exhibit) -> Text {
+// A sentence for the ledge, and one for each stop.
+pub fn setting(exhibit: Exhibit) -> List<Text> {
+  stops = Way.all.filter_map(side => {
+    bounce = try exhibit.conditions.stops.bounce(side)
+    "The {side.name} end has a stop with a bounce of {number(bounce, 6)}."
+  })
+
+  [ledge(exhibit)] + stops
+}
+
+fn ledge(exhibit: Exhibit) -> Text {
   length = "{number(exhibit.conditions.ledge, 6)} mm"
   degrees = exhibit.slope.degrees
   if degrees == 0.0 { return "A level ledge of {length}." }

@@ -60,3 +60,13 @@ test "so does one whose place is delicate" {
 }
 
 expect report_on("shape Wheel\nwheel 80 360").contains("<0.01 mm")
+
+test "each stop has a line under the ledge's, left first" {
+  expect report_on("stop right\nstop left 0.125\nledge 90\nshape Square\nwheel 40 4").contains("""
+    A level ledge of 90 mm.
+    The left end has a stop with a bounce of 0.125.
+    The right end has a stop with a bounce of 0.5.
+
+    Square
+    """)
+}

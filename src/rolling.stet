@@ -6,6 +6,7 @@ import ./pose {
   share_edge, spare_energy, stays_put,
 }
 import ./slope { is_above_edge }
+import ./stops { Stops }
 import ./track { Pivot, Track }
 
 const gravity = 9810.0  // Millimeters per second squared.
@@ -27,6 +28,7 @@ pub data Conditions {
   start: F64,       // Millimeters from its left end to the balance point.
   drag: Amount,     // How fast the turning dies away by itself, per second.
   seconds: Amount,  // How long to watch.
+  stops: Stops = Stops {},
 }
 
 // Nanometers from the ledge's left end to its right one.

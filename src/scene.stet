@@ -1,11 +1,14 @@
 // Reads a scene file: the ledge's settings, and then the shapes to roll on it.
+import ./pose { Way }
 import ./rolling { Conditions }
 import ./shape { Shape }
 import ./slope { Degrees, Slope }
+import ./stops { Bounce, Stops }
 import ./words { Line, Mistake, read_lines, refuse_repeats }
 
 const default_title = "How odd shapes roll"
 const default_drag = 0.8
+const default_bounce = 0.5
 const default_seconds = 20.0
 const default_laps = 3.0  // The ledge is long enough for this many turns of the largest shape.
 
@@ -29,7 +32,13 @@ pub fn read(text: Str) -> Scene {
   Scene {
     title: settings.title,
     slope: Slope(settings.slope),
-    conditions: Conditions { ledge, start, drag: settings.drag, seconds: settings.seconds },
+    conditions: Conditions {
+      ledge,
+      start,
+      drag: settings.drag,
+      seconds: settings.seconds,
+      stops: settings.stops,
+    },
     slowdown: settings.slowdown,
     shapes,
   }
@@ -43,10 +52,11 @@ data Settings {
   drag: F64 = default_drag,
   seconds: F64 = default_seconds,
   slowdown: F64 = 1.0,
+  stops: Stops = Stops {},
 }
 
 fn read_settings(lines: [Line]) -> Settings {
-  refuse_repeats(lines, [])
+  refuse_repeats(lines, ["stop"])
   var settings = Settings {}
   for line in lines {
     match line.keyword {
@@ -57,8 +67,9 @@ fn read_settings(lines: [Line]) -> Settings {
       "drag" => settings.drag = line.to_nonnegative(line.only_value("RATE"))
       "time" => settings.seconds = line.to_positive(line.only_value("SECONDS"))
       "slow" => settings.slowdown = line.to_positive(line.only_value("FACTOR"))
+      "stop" => read_stop(line, edit settings.stops)
       else => fail line.mistake(
-        "the ledge has no `{line.keyword}`, only title, slope, ledge, start, drag, time and slow"
+        "the ledge has no `{line.keyword}`, only title, slope, ledge, start, stop, drag, time and slow"
       )
     }
   }
@@ -73,6 +84,24 @@ fn read_slope(line: Line) -> Degrees {
   }
 
   degrees
+}
+
+fn read_stop(line: Line, edit stops: Stops) {
+  if line.values.size is not 1 | 2 { fail line.expected("SIDE [BOUNCE]") }
+  side =
+    Way.from_name(line.values[0]) else fail line.mistake("a stop's side has to be left or right")
+  if stops.bounce(side) is not none { fail line.mistake("`stop {side.name}` is given twice") }
+  bounce = if line.values.get(1) is some(word) { read_bounce(line, word) } else { default_bounce }
+  match side {
+    :left => stops.left = bounce
+    :right => stops.right = bounce
+  }
+}
+
+fn read_bounce(line: Line, word: Str) -> Bounce {
+  mistake = line.mistake("a bounce has to be a number from 0 to 1")
+  number = line.to_number(word) catch Mistake(_) { fail mistake }
+  Bounce.of(number) else fail mistake
 }
 
 // The first line begins a shape.

@@ -30,3 +30,21 @@ test "a mistake in the settings is named with its line" {
   expect mistake("wheel 8\n{square}").starts_with("1: the ledge has no `wheel`")
   expect mistake("{square}slope 3").starts_with("3: a shape has no `slope`")
 }
+
+test "each end may have a stop" {
+  expect read("stop right\n{square}").conditions.stops == Stops { right: 0.5 }
+  expect read("stop right 0\nstop left 1\n{square}").conditions.stops
+    == Stops { left: 1.0, right: 0.0 }
+}
+
+test "a mistake in a stop is named with its line" {
+  expect mistake("stop {each("top", "Left", "0.5")}\n{square}")
+    == "1: a stop's side has to be left or right"
+  expect mistake("stop left\nstop right\nstop left 1\n{square}") == "3: `stop left` is given twice"
+  expect mistake("stop{each("", " left 1 1")}\n{square}") == "1: expected `stop SIDE [BOUNCE]`"
+}
+
+test "a bounce has to be from 0 to 1" {
+  word = each("1.5", "1.000001", "-0.000001", "2000000", "1e999", "nan", "high")
+  expect mistake("stop right {word}\n{square}") == "1: a bounce has to be a number from 0 to 1"
+}
