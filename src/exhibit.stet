@@ -1,7 +1,7 @@
 // All that there is to say about a scene: each shape's resting places, and its roll from each tilt.
 import ./geometry { Point }
 import ./rests { Rest }
-import ./rolling { Conditions, OffTheLedge, Roll }
+import ./rolling { Conditions, InsideStop, OffTheLedge, Roll }
 import ./scene { Scene }
 import ./shape { Shape }
 import ./slope { Slope }
@@ -36,8 +36,13 @@ fn study(shape: Shape, slope: Slope, conditions: Conditions) -> Study {
   track = Track(shape.body, slope)
   places = rests.find(track)
   runs = shape.tilts.map(tilt => {
-    roll = rolling.roll(track, conditions, starting_tilt(tilt, places)) catch OffTheLedge(_) {
-      message = "at a tilt of {tilt}°, {shape.name} would start off the end of the ledge"
+    roll = rolling.roll(track, conditions, starting_tilt(tilt, places)) catch e {
+      place = match e {
+        InsideStop(stop) => "inside the {stop.side.name} stop"
+        OffTheLedge(_) => "off the end of the ledge"
+      }
+
+      message = "at a tilt of {tilt}°, {shape.name} would start {place}"
       fail Mistake { line: shape.line, message }
     }
 

@@ -40,6 +40,7 @@ pub type Outcome = rests(edge: Int) | balances | reaches_end(Way) | still_moving
 pub type Roll { pub readonly poses: List<Pose>, pub readonly outcome: Outcome }
 
 pub type OffTheLedge {}
+pub data InsideStop { side: Way }
 
 pub fn roll(track: Track, conditions: Conditions, tilt: F64) -> Roll {
   // Nothing slips, skips or gains energy, and a hand-over leaves the balance point's height alone.
@@ -53,7 +54,9 @@ pub fn roll(track: Track, conditions: Conditions, tilt: F64) -> Roll {
   }
 
   // It starts where it's held, stays on the ledge, and ends as its outcome says.
-  claim succeeds == is_supported(Pose.held(track, tilt, conditions.start), track, conditions.end())
+  claim succeeds
+    == (is_supported(Pose.held(track, tilt, conditions.start), track, conditions.end())
+      and stop_entered(Pose.held(track, tilt, conditions.start), track, conditions) is none)
   claim if succeeds {
     identical(result.poses[0], Pose.held(track, tilt, conditions.start))
   }
@@ -74,6 +77,7 @@ pub fn roll(track: Track, conditions: Conditions, tilt: F64) -> Roll {
 
   ledge = conditions.end()
   var now = Pose.held(track, tilt, conditions.start)
+  if stop_entered(now, track, conditions) is some(side) { fail InsideStop { side } }
   if not 0 <= now.place <= ledge or now.overhang(track, ledge) is not none { fail OffTheLedge {} }
 
   spec drag = conditions.drag
@@ -109,6 +113,23 @@ pub fn roll(track: Track, conditions: Conditions, tilt: F64) -> Roll {
       if is_frame_due(last, now) { keep(edit poses, now, track, conditions.drag) }
     }
   }
+}
+
+// The stop that a starting pose is inside, if any. It's measured from the scene's own start, which
+// hasn't been rounded. Rounding alone can put a flat edge over the end, and that counts too.
+fn stop_entered(start: Pose, track: Track, conditions: Conditions) -> Way? {
+  proved require is_clear_of_ledge(start, track)
+
+  for (side, gap) in [
+    (Way.left, conditions.start),
+    (Way.right, conditions.ledge - conditions.start),
+  ] {
+    if conditions.stops.bounce(side) is none { continue }
+    if stops.is_inside(track, side, start.tilt(track), gap) { return side }
+    if start.overhang(track, conditions.end()) == side { return side }
+  }
+
+  none
 }
 
 spec fn is_unbroken(poses: [Pose], track: Track, drag: F64) -> Bool {

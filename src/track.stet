@@ -1,6 +1,6 @@
 // What rolling needs to know about each corner and edge of a body on a slope. Angles are in radians
 // and clockwise, which is the way that a body turns as it rolls to the right.
-import math { pi }
+import math { pi, tau }
 import ./body { Body }
 import ./geometry { Point, forward, is_distance, leftward, next, previous }
 import ./slope { Slope }
@@ -92,6 +92,13 @@ fn edge_at(body: Body, edge: Int) -> Edge {
 
 // The body's tilt against the ledge when it lies on this edge.
 pub fn Track.tilt_on(self, edge: Int) -> F64 { @pivots[edge].first_tilt + @pivots[edge].sweep }
+
+// The corner that the body stands on at this tilt.
+pub fn Track.corner_at(self, tilt: F64) -> Int {
+  first_tilt = @pivots[0].first_tilt
+  within_lap = first_tilt + (tilt - first_tilt).floor_mod(tau)
+  @pivots.partition_point(pivot => pivot.first_tilt <= within_lap) - 1
+}
 
 // How far the balance point is above the ledge when the body lies on this edge, in millimeters.
 pub fn Track.height_on(self, edge: Int) -> F64 {
