@@ -1,7 +1,9 @@
-// Checks the rules for stops on generated shapes, by looking at every corner.
+// Checks the rules for stops, by looking at every corner of a shape.
 import ./generated { Percent, Sample, Tilt, on_ledge }
+import ./outline { Outline }
 import ./pose { Pose }
-import ./rolling { Conditions, InsideStop, OffTheLedge }
+import ./rolling { Conditions, InsideStop }
+import ./samples { block, plain, points }
 
 const slack = 2e-6  // Millimeters. Places are rounded to a nanometer.
 
@@ -37,4 +39,59 @@ test "a start is refused just if some corner is inside a stop" (
   }
 
   expect Way.all.all(side => depth_of(held, track, side, ledge) < slack)
+}
+
+// The corner that a body stands on as it turns from its first edge toward that side.
+fn leading_corner(side: Way) -> Int {
+  if side == :left { 0 } else { 1 }
+}
+
+test "a falling domino touches with its top corner" {
+  side = each(Way.all)
+  some(found) = touch(plain(block(20.0, 100.0), 0.0), leading_corner(side), side, 60_000_000)
+    else panic("it touches")
+  turned = if side == :left { pi / 2.0 - found.lean } else { found.lean }
+  expect turned.is_near(0.6.asin(), 1e-11) and found.height.is_near(80.0, 1e-9)
+}
+
+test "a block that lands against the wall touches just then, with the top of that edge" {
+  (side, landed) = each((Way.left, 0.0), (Way.right, pi / 2.0))
+  (track, corner) = (plain(block(20.0, 100.0), 0.0), leading_corner(side))
+  expect touch(track, corner, side, 100_000_001) is none
+  expect touch(track, corner, side, 100_000_000) is some(found)
+    and found.lean == landed
+    and found.height.is_near(20.0, 1e-9)
+}
+
+test "a sharp corner can land at the foot of the wall, and the body can then turn on it" {
+  track = plain(Outline(points([(0.0, 0.0), (60.0, 0.0), (30.0, 40.0)])), 0.0)
+  side = each(Way.all)
+  corner = leading_corner(side)
+  expect touch(track, 1 - corner, side, 60_000_000) is none
+  expect touch(track, 1 - corner, side, 59_999_999) is some(found) and found.height < 0.02
+  expect touch(track, corner, side, 0) is some(found) and found.height.is_near(50.0, 1e-9)
+}
+
+test "a body is clear of the wall until its touch, and there it's against it" (
+  sample: Sample,
+  share: Percent,
+) {
+  track = sample.track()
+  corners = track.body.outline.corners
+  side = each(Way.all)
+  gap = F64(max(sample.width, sample.height) * share) / 50.0
+  for corner, pivot in track.pivots.first_items(8) {
+    found = touch(track, corner, side, to_nanometers(gap))
+    (first, last) = if side == :left { (pivot.sweep, 0.0) } else { (0.0, pivot.sweep) }
+    lean = found?.lean else last
+    spots = corners.map(point => clockwise(corners[corner].toward(point), pivot.first_tilt + lean))
+
+    // A body that's inside from the first can't get to this corner.
+    if lean != first { expect spots.all(spot => side.sign * spot.x < gap + slack) }
+    if found is some(met) {
+      expect spots.any(
+        spot => side.sign * spot.x > gap - slack and spot.y.is_near(met.height, slack)
+      )
+    }
+  }
 }
