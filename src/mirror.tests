@@ -39,6 +39,8 @@ fn Setup.study(self, sign: Int) -> Study? {
 fn mirrored(outcome: Outcome, edges: Int) -> Outcome {
   match outcome {
     :rests(edge) => :rests(edges - 1 - edge)
+    :leans(:left) => :leans(:right)
+    :leans(:right) => :leans(:left)
     :reaches_end(:left) => :reaches_end(:right)
     :reaches_end(:right) => :reaches_end(:left)
     :balances | :still_moving => outcome

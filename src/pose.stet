@@ -3,11 +3,16 @@
 import math { tau }
 import ./geometry { Point, Vector, clockwise, next, previous, to_nanometers }
 import ./placement { Placement, stands_on }
+import ./stops { Bounce }
 import ./track { Edge, Pivot, Track }
 
 pub table Way | sign: F64 {
   left        | -1.0
   right       | 1.0
+}
+
+pub fn Way.opposite(self) -> Way {
+  if self == :left { :right } else { :left }
 }
 
 pub type Amount = F64 where it >= 0.0
@@ -202,12 +207,31 @@ pub fn Pose.heading(self, track: Track) -> Way {
   if @energy > 0.0 { @way } else if @pull(track) < 0.0 { :left } else { :right }
 }
 
-// How far the body can turn that way before an edge lands.
-pub fn Pose.room(self, track: Track) -> F64 {
+// The lean that the body can turn to that way, before an edge lands or it gets to the lean `stop`.
+// One that began touching a stop may be past that by rounding, and then it can't turn at all.
+fn Pose.limit(self, track: Track, stop: Amount?) -> F64 {
   match @heading(track) {
-    :left => @lean
-    :right => @pivot(track).sweep - @lean
+    :left => min(stop else 0.0, @lean)
+    :right => max(stop else @pivot(track).sweep, @lean)
   }
+}
+
+pub fn Pose.room(self, track: Track, stop: Amount?) -> F64 { (@limit(track, stop) - @lean).abs() }
+
+// Whether the body's weight turns it this way. A flat edge that's only just tipping is judged at
+// its far corner, so that it doesn't matter which of the two the body stands on.
+pub fn Pose.is_pressed(self, track: Track, way: Way) -> Bool {
+  proved require is_clear_of_ledge(self, track)
+
+  if @is_pulled(track, way) { return true }
+  if @lean != (if way == :left { @pivot(track).sweep } else { 0.0 }) { return false }
+  var behind = copy self
+  behind.hand_over(track)
+  behind.is_pulled(track, way)
+}
+
+fn Pose.is_pulled(self, track: Track, way: Way) -> Bool {
+  way.sign * @pull(track) >= hair and @pivot(track).reach != 0.0
 }
 
 pub fn Pose.is_balanced(self, track: Track) -> Bool {
@@ -239,11 +263,11 @@ pub fn Pose.height(self, track: Track) -> F64 {
   clockwise(@locate(track, track.body.balance_point), track.slope.radians()).y
 }
 
-// Turns the body on its corner as far as the swing, the next edge and its energy allow. The swing
-// comes from a numerical method that can err either way, so the energy isn't taken from it. It's
-// reckoned from `since`, an earlier pose on this corner, so that it's right across many small
-// steps.
-pub fn Pose.turn(edit self, track: Track, since: Pose, swing: Swing) {
+// Turns the body on its corner as far as the swing, the next edge, its energy and any stop that's
+// ahead allow. The swing comes from a numerical method that can err either way, so the energy isn't
+// taken from it. It's reckoned from `since`, an earlier pose on this corner, so that it's right
+// across many small steps.
+pub fn Pose.turn(edit self, track: Track, since: Pose, swing: Swing, stop: Amount? = none) {
   proved require is_clear_of_ledge(self, track)
   proved require gains_nothing(since, self, track.pivots[@corner])
   claim is_clear_of_ledge(self, track)
@@ -256,9 +280,9 @@ pub fn Pose.turn(edit self, track: Track, since: Pose, swing: Swing) {
 
   pivot = @pivot(track)
   way = @heading(track)
-  limit = if way == :left { 0.0 } else { pivot.sweep }
-  target = if swing.angle >= @room(track) { limit } else { @lean + way.sign * swing.angle }
-  lean = target.clamp(0.0, pivot.sweep)
+  limit = @limit(track, stop)
+  target = if swing.angle >= @room(track, stop) { limit } else { @lean + way.sign * swing.angle }
+  lean = target.clamp(min(@lean, limit), max(@lean, limit))
 
   spare = since.spare(pivot, @lean)
   losses = Losses {
@@ -350,4 +374,10 @@ pub fn Pose.hand_over(edit self, track: Track) {
 
   // In exact arithmetic the share is at most 1, but rounding could put it just above.
   @energy = min(@energy * track.edges[edge].kept, @energy)
+}
+
+// Turns the body back from the stop on that side, at a share of its rate of turning.
+pub fn Pose.rebound(edit self, side: Way, bounce: Bounce) {
+  @way = side.opposite()
+  @energy = @energy * bounce * bounce
 }

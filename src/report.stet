@@ -113,6 +113,8 @@ pub fn outcome(run: Run, track: Track) -> Text {
   verdict = match run.roll.outcome {
     :rests(edge) if not run.roll.has_moved(track) => return "stays at rest on edge {edge + 1}."
     :rests(edge) => "rests on edge {edge + 1} at {tilt(track.tilt_on(edge))} after {time}"
+    :leans(side) if not run.roll.has_moved(track) => return "stays leaning on the {side.name} stop."
+    :leans(side) => "leans on the {side.name} stop at {tilt(last.tilt(track))} after {time}"
     :balances => return "balances on corner {last.corner + 1}, until anything touches it."
     :reaches_end(way) => "reaches the {way.name} end after {time}"
     :still_moving => "is still moving after {time}"

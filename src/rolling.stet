@@ -6,13 +6,15 @@ import ./pose {
   share_edge, spare_energy, stays_put,
 }
 import ./slope { is_above_edge }
-import ./stops { Stops }
+import ./stops { Leeway, Stops }
+import ./terrain { Stretch }
 import ./track { Pivot, Track }
 
 const gravity = 9810.0  // Millimeters per second squared.
 
-// A body that's trapped on an edge has come to rest once it can't rock by this many radians, which
-// is about a twentieth of a degree. Without a cutoff, it would land infinitely often.
+// A body that's trapped on an edge or against a stop stays there once it can't rock by this many
+// radians, which is about a twentieth of a degree. Without a cutoff, it would land or hit
+// infinitely often.
 const smallest_rock = 0.001
 
 // The most that one step of the simulation turns, in radians. Steps are also kept to this share of
@@ -34,9 +36,10 @@ pub data Conditions {
 // Nanometers from the ledge's left end to its right one.
 pub fn Conditions.end(self) -> Int { to_nanometers(@ledge) }
 
-pub type Outcome = rests(edge: Int) | balances | reaches_end(Way) | still_moving
+pub type Outcome = rests(edge: Int) | leans(Way) | balances | reaches_end(Way) | still_moving
 
-// Between one pose and the next, the body either turns on one corner or passes to a neighbor.
+// Between one pose and the next, the body turns on one corner, passes to a neighbor or turns back
+// from a stop.
 pub type Roll { pub readonly poses: List<Pose>, pub readonly outcome: Outcome }
 
 pub type OffTheLedge {}
@@ -82,6 +85,7 @@ pub fn roll(track: Track, conditions: Conditions, tilt: F64) -> Roll {
 
   spec drag = conditions.drag
   var poses: List<Pose> = [now]
+  var leeway = conditions.stops.leeway(track, now.corner, now.place, ledge)
   loop {
     // The poses that weren't kept only turned on the last kept corner, so the record has no gap.
     invariant is_unbroken(poses, track, drag) and is_clear_of_ledge(now, track)
@@ -90,7 +94,7 @@ pub fn roll(track: Track, conditions: Conditions, tilt: F64) -> Roll {
       now.energy == spare_energy(poses[poses.size - 1], track.pivots[now.corner], now.lean)
     }
 
-    if ending(now, track, ledge, conditions.seconds) is some(outcome) {
+    if ending(now, track, leeway, ledge, conditions.seconds) is some(outcome) {
       keep(edit poses, now, track, conditions.drag)
       prove every index in 1..poses.size {
         if poses[index].corner != poses[index - 1].corner {
@@ -103,14 +107,25 @@ pub fn roll(track: Track, conditions: Conditions, tilt: F64) -> Roll {
       return Roll { poses, outcome }
     }
 
-    if now.room(track) == 0.0 {
+    way = now.heading(track)
+    stop = leeway.toward(way)?.lean
+    room = now.room(track, stop)
+    if room > 0.0 {
+      last = poses[poses.size - 1]
+      now.turn(track, last, next_swing(now, track, room, conditions), stop)
+      if is_frame_due(last, now) { keep(edit poses, now, track, conditions.drag) }
+    } else if stop is none {
       keep(edit poses, now, track, conditions.drag)
       now.hand_over(track)
       keep(edit poses, now, track, conditions.drag)
-    } else {
-      last = poses[poses.size - 1]
-      now.turn(track, last, next_swing(now, track, conditions))
-      if is_frame_due(last, now) { keep(edit poses, now, track, conditions.drag) }
+      leeway = conditions.stops.leeway(track, now.corner, now.place, ledge)
+    }
+
+    // A hit comes before anything else that happens just then, whether a landing or an ending.
+    if leeway.reached(now, way) is not none and conditions.stops.bounce(way) is some(bounce) {
+      keep(edit poses, now, track, conditions.drag)
+      now.rebound(way, bounce)
+      keep(edit poses, now, track, conditions.drag)
     }
   }
 }
@@ -169,6 +184,7 @@ spec fn ends_so(outcome: Outcome, last: Pose, track: Track, ledge: Int, seconds:
     :rests(edge) => is_supported(last, track, ledge)
       and lies_on(last, track, edge)
       and is_above_edge(track.slope, track.body, edge)
+    :leans(_) => is_supported(last, track, ledge)
     :balances => is_supported(last, track, ledge) and last.energy == 0.0
     :still_moving => is_supported(last, track, ledge) and last.time >= seconds
   }
@@ -189,7 +205,7 @@ fn is_frame_due(last: Pose, now: Pose) -> Bool {
     or (now.lean - last.lean).abs() >= frame_angle
 }
 
-fn ending(now: Pose, track: Track, ledge: Int, seconds: F64) -> Outcome? {
+fn ending(now: Pose, track: Track, leeway: Leeway, ledge: Int, seconds: F64) -> Outcome? {
   proved require is_clear_of_ledge(now, track) and 0 <= now.place <= ledge
   claim match result {
     some(outcome) => ends_so(outcome, now, track, ledge, seconds)
@@ -197,14 +213,23 @@ fn ending(now: Pose, track: Track, ledge: Int, seconds: F64) -> Outcome? {
   }
 
   if now.overhang(track, ledge) is some(end) { return :reaches_end(end) }
-  if now.flat_edge(track) is some(edge) {
-    if track.slope.stance(track.body, edge) != :tips and is_calm(now.energy, track, edge) {
-      return :rests(edge)
-    }
+  held_by = Way.all.first_where(side => is_held(now, track, leeway, side))
+  if now.flat_edge(track) is some(edge) and track.slope.stance(track.body, edge) != :tips {
+    if held_by is not none or is_calm(now.energy, track, edge) { return :rests(edge) }
   }
 
+  if held_by is some(side) { return :leans(side) }
   if now.is_balanced(track) { return :balances }
   if now.time >= seconds { :still_moving } else { none }
+}
+
+// Whether the body's weight presses it against that stop, and it can't turn back visibly.
+fn is_held(now: Pose, track: Track, leeway: Leeway, side: Way) -> Bool {
+  proved require is_clear_of_ledge(now, track)
+
+  if leeway.reached(now, side) is none or not now.is_pressed(track, side) { return false }
+  now.energy == 0.0
+    or now.energy < Stretch.turning(track, now, side.opposite(), smallest_rock).highest
 }
 
 // Whether this energy is too little to tip the body off the edge, or to rock it visibly.
@@ -216,14 +241,13 @@ fn is_calm(energy: F64, track: Track, edge: Int) -> Bool {
   energy == 0.0 or energy < min(to_left, to_right)
 }
 
-// One step of the equation of motion. It's cut short where an edge lands or the body turns back, so
-// the body only goes one way within it. Speeds and angles are measured along that way.
-fn next_swing(now: Pose, track: Track, conditions: Conditions) -> Swing {
+// One step of the equation of motion. It's cut short where the body runs out of room or turns back,
+// so the body only goes one way within it. Speeds and angles are measured along that way.
+fn next_swing(now: Pose, track: Track, room: F64, conditions: Conditions) -> Swing {
   claim if conditions.drag == 0.0 { result.resistance == 0.0 }
 
   pivot = now.pivot(track)
   sign = now.heading(track).sign
-  room = now.room(track)
   speed = (2.0 * gravity * now.energy / pivot.inertia).sqrt()
   strongest_pull = gravity * pivot.reach / pivot.inertia
   longest = min(frame_seconds, conditions.seconds - now.time)

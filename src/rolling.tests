@@ -111,3 +111,74 @@ test "a spin dies away, even once it's too slow to change the lean" {
   conditions = Conditions { ..usual, drag: each(30.0, 1000.0) }
   expect roll(Track(body, Slope(0.0)), conditions, -0.01).outcome == :balances
 }
+
+// The domino's corner is at 350 mm, and its top meets the wall at a tilt of asin 0.6.
+fn domino_by_stop(bounce: F64) -> Roll {
+  conditions = Conditions {
+    ledge: 410.0,
+    start: 350.0 + 50.0 * 0.3.sin() - 10.0 * 0.3.cos(),
+    drag: 0.0,
+    seconds: 5.0,
+    stops: Stops { right: bounce },
+  }
+
+  roll(plain(block(20.0, 100.0), 0.0), conditions, 0.3)
+}
+
+test "a domino falls against a stop, and leans there" {
+  rolled = domino_by_stop(each(0.0, 0.5, 0.9))
+  expect rolled.outcome == :leans(:right) and rolled.last().lean.is_near(0.6.asin(), 1e-7)
+}
+
+test "with a full bounce and no drag, it keeps coming back to where it began" {
+  rolled = domino_by_stop(1.0)
+  expect rolled.outcome == :still_moving
+  late = rolled.poses.filter(each => each.time > 4.0).map(each => each.lean)
+  expect late.min() is some(least) and least.is_near(0.3, 1e-9)
+}
+
+test "a block that lands just as it hits turns back on its old corner" {
+  conditions = Conditions { ..no_drag, ledge: 100.0, start: 40.0, stops: Stops { right: 0.25 } }
+  rolled = roll(plain(block(40.0, 40.0), 55.0), conditions, 0.0)
+  expect rolled.outcome == :leans(:right)
+    and rolled.last().flat_edge(plain(block(40.0, 40.0), 55.0)) == 1
+  expect rolled.poses.all(each => each.place <= 60_000_000)
+}
+
+test "a block that's flat against a stop rests if it could without the stop, and otherwise leans" {
+  (side, start) = each((Way.left, 20.0), (Way.right, 980.0))
+  conditions = Conditions { ..usual, start, stops: Stops { left: 1.0, right: 1.0 } }
+  (slope, outcome) = each(
+    (30.0, Outcome.rests(0)),
+    (45.0, Outcome.rests(0)),
+    (45.00000001, Outcome.leans(side)),
+    (55.0, Outcome.leans(side)),
+  )
+  rolled = roll(plain(block(40.0, 40.0), side.sign * slope), conditions, 0.0)
+  expect rolled.outcome == outcome and rolled.last().time == 0.0
+}
+
+test "a block that falls flat against a stop, on the brink, rests there" {
+  conditions = Conditions {
+    ..no_drag,
+    ledge: 100.0,
+    start: 60.0 + 20.0 * (1.0.sin() - 1.0.cos()),
+    stops: Stops { right: 0.5 },
+  }
+
+  expect roll(plain(block(40.0, 40.0), 45.0), conditions, 1.0).outcome == :rests(1)
+}
+
+test "a shape that's wedged between two stops stays put" {
+  conditions = Conditions {
+    ..no_drag,
+    ledge: 40.0,
+    start: 20.0,
+    stops: Stops { left: 1.0, right: 1.0 },
+  }
+
+  (slope, outcome) =
+    each((0.0, Outcome.rests(0)), (60.0, Outcome.leans(:right)), (-60.0, Outcome.leans(:left)))
+  rolled = roll(plain(block(40.0, 40.0), slope), conditions, 0.0)
+  expect rolled.outcome == outcome and rolled.last().time == 0.0
+}

@@ -1,7 +1,7 @@
 // The stops at the ends of the ledge. Each is a flat wall, square to the ledge.
 import math { pi }
 import ./geometry { Point, Vector, clockwise, next, previous, to_mm, to_nanometers }
-import ./pose { Amount, Way, finest_angle }
+import ./pose { Amount, Pose, Way, finest_angle }
 import ./track { Track }
 
 // The share of its rate of turning that a body turns back with.
@@ -27,10 +27,36 @@ pub fn is_inside(track: Track, side: Way, tilt: F64, gap: F64) -> Bool {
 // The lean at which a body meets a stop, and how many millimeters above the ledge it touches.
 pub data Touch { lean: Amount, height: F64 }
 
+// Where a body meets each stop while it's on one corner. It's none if it doesn't, or there's no
+// stop.
+pub data Leeway { left: Touch?, right: Touch? }
+
+// For the corner `corner`, which is `place` nanometers along a ledge of `ledge`.
+pub fn Stops.leeway(self, track: Track, corner: Int, place: Int, ledge: Int) -> Leeway {
+  Leeway {
+    left: if @left is none { none } else { touch(track, corner, :left, place) },
+    right: if @right is none { none } else { touch(track, corner, :right, ledge - place) },
+  }
+}
+
+pub fn Leeway.toward(self, side: Way) -> Touch? {
+  match side {
+    :left => @left
+    :right => @right
+  }
+}
+
+// The touch on that side, if a body on this corner has turned as far as that.
+pub fn Leeway.reached(self, pose: Pose, side: Way) -> Touch? {
+  found = try @toward(side)
+  is_there = if side == :left { pose.lean <= found.lean } else { pose.lean >= found.lean }
+  if is_there { found } else { none }
+}
+
 // Where a body meets the wall on that side, if it does while it stands on this corner, which is
 // `gap` nanometers from the wall. No point of it is below the ledge, so they all move the way that
 // it turns: it's clear of the wall at every lean before this one, and inside at every lean after.
-pub fn touch(track: Track, corner: Int, side: Way, gap: Int) -> Touch? {
+fn touch(track: Track, corner: Int, side: Way, gap: Int) -> Touch? {
   pivot = track.pivots[corner]
   (first, last, edge) = match side {
     :left => (pivot.sweep, 0.0, previous(corner, track.edges.size))

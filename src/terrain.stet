@@ -1,5 +1,7 @@
 // The ups and downs of the balance point as a body rolls one way, and how hard it is to get away.
-import ./track { Pivot }
+import ./geometry { next, previous }
+import ./pose { Pose, Way }
+import ./track { Pivot, Track }
 
 // Places whose heights differ by less than this many millimeters count as level with each other, so
 // that rounding doesn't make one side of a symmetric shape the lower one.
@@ -13,6 +15,21 @@ pub data Stretch { highest: F64 = 0.0, lowest: F64 = 0.0, end: F64 = 0.0 }
 pub fn Stretch.over(pivot: Pivot, from: F64, to: F64) -> Stretch {
   end = pivot.rise(from, to)
   Stretch { highest: pivot.climb(from, to), lowest: min(end, 0.0), end }
+}
+
+// From a pose, as the body turns one way by an angle, over however many corners that takes.
+pub fn Stretch.turning(track: Track, pose: Pose, way: Way, angle: F64) -> Stretch {
+  count = track.pivots.size
+  var walked = Stretch {}, corner = pose.corner, lean = pose.lean, remaining = angle
+  loop {
+    pivot = track.pivots[corner]
+    room = if way == :left { lean } else { pivot.sweep - lean }
+    walked = walked.then(Stretch.over(pivot, lean, lean + way.sign * min(remaining, room)))
+    if remaining <= room { return walked }
+    remaining -= room
+    corner = if way == :left { previous(corner, count) } else { next(corner, count) }
+    lean = if way == :left { track.pivots[corner].sweep } else { 0.0 }
+  }
 }
 
 fn Stretch.then(self, later: Stretch) -> Stretch {
