@@ -3,6 +3,10 @@ import server/scenarios { CommandResult, check_all_or_nothing, read_file, run_co
 
 const square = "shape Square\noutline 0,0 10,0 10,10 0,10\n"
 const dented = "shape Flag\noutline 0,0 4,0 4,4 2,1 0,4\n"
+const too_bouncy = "stop right 1.5\n\nshape Wheel\n  wheel 70\n"
+
+const too_close =
+  "ledge 200\nstart 25\nstop left\n\nshape Domino\n  outline 0,0 20,0 20,100 0,100\n  tilt -20\n"
 
 // Uses every keyword, so that a thorough run has them all to damage.
 const everything = """
@@ -32,7 +36,14 @@ const everything = """
   """
 
 fn with_tool(steps: fn()) {
-  files = [("square", square), ("dented", dented), ("empty", ""), ("all", everything)]
+  files = [
+    ("square", square),
+    ("dented", dented),
+    ("empty", ""),
+    ("all", everything),
+    ("bouncy", too_bouncy),
+    ("close", too_close),
+  ]
   scenarios.run(main, autostart: false, files: files.map(x => (x.0, x.1.bytes)), steps)
 }
 
@@ -68,6 +79,15 @@ test "each kind of trouble has its exit code" with scenarios {
     expect run_command("").exit_code == 2
     expect read_file("out.svg") is none
     expect run_command("square nowhere/out.svg").exit_code == 3
+  })
+}
+
+test "a mistake about a stop is a mistake in the scene" with scenarios {
+  with_tool(() => {
+    expect run_command("bouncy out.svg")
+      == refusal(1, "bouncy:1: a bounce has to be a number from 0 to 1")
+    expect run_command("close out.svg")
+      == refusal(1, "close:5: at a tilt of -20°, Domino would start inside the left stop")
   })
 }
 

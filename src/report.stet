@@ -46,7 +46,11 @@ fn details(study: Study) -> List<Text> {
     for row in rest_table(study).lines() { lines.push("  {row}") }
   }
 
-  for run in study.runs { lines.push("From {start(run)}: {outcome(run, study.track)}") }
+  for run in study.runs {
+    lines.push("From {start(run)}: {outcome(run, study.track)}")
+    if first_hit(run, study.track) is some(hit) { lines.push("  {hit}") }
+  }
+
   lines
 }
 
@@ -121,6 +125,14 @@ pub fn outcome(run: Run, track: Track) -> Text {
   }
 
   "{verdict}, {travel(run, track)}{rocking(run, track)}."
+}
+
+// It's none if the shape hit no stop, or never moved visibly.
+pub fn first_hit(run: Run, track: Track) -> Text? {
+  hit = try run.roll.first_hit
+  if not run.roll.has_moved(track) { return none }
+  impact = "at {number(hit.speed, 0)} mm/s, {number(hit.height, 1)} mm above the ledge"
+  "First hits the {hit.side.name} stop after {hit.time.to_fixed(2)} s, {impact}."
 }
 
 fn travel(run: Run, track: Track) -> Text {

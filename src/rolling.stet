@@ -38,9 +38,17 @@ pub fn Conditions.end(self) -> Int { to_nanometers(@ledge) }
 
 pub type Outcome = rests(edge: Int) | leans(Way) | balances | reaches_end(Way) | still_moving
 
+// `speed` is how fast the touching point was going toward the wall, in millimeters per second, and
+// `height` is its millimeters above the ledge.
+pub data Hit { side: Way, time: F64, speed: F64, height: F64 }
+
 // Between one pose and the next, the body turns on one corner, passes to a neighbor or turns back
 // from a stop.
-pub type Roll { pub readonly poses: List<Pose>, pub readonly outcome: Outcome }
+pub type Roll {
+  pub readonly poses: List<Pose>,
+  pub readonly outcome: Outcome,
+  pub readonly first_hit: Hit?,
+}
 
 pub type OffTheLedge {}
 pub data InsideStop { side: Way }
@@ -84,7 +92,7 @@ pub fn roll(track: Track, conditions: Conditions, tilt: F64) -> Roll {
   if not 0 <= now.place <= ledge or now.overhang(track, ledge) is not none { fail OffTheLedge {} }
 
   spec drag = conditions.drag
-  var poses: List<Pose> = [now]
+  var poses: List<Pose> = [now], first_hit: Hit? = none
   var leeway = conditions.stops.leeway(track, now.corner, now.place, ledge)
   loop {
     // The poses that weren't kept only turned on the last kept corner, so the record has no gap.
@@ -104,7 +112,7 @@ pub fn roll(track: Track, conditions: Conditions, tilt: F64) -> Roll {
         keeps_height(poses[index - 1], poses[index], track, drag)
       }
 
-      return Roll { poses, outcome }
+      return Roll { poses, outcome, first_hit }
     }
 
     way = now.heading(track)
@@ -122,7 +130,12 @@ pub fn roll(track: Track, conditions: Conditions, tilt: F64) -> Roll {
     }
 
     // A hit comes before anything else that happens just then, whether a landing or an ending.
-    if leeway.reached(now, way) is not none and conditions.stops.bounce(way) is some(bounce) {
+    if leeway.reached(now, way) is some(touch) and conditions.stops.bounce(way) is some(bounce) {
+      if first_hit is none {
+        speed = spin(now, track) * touch.height
+        first_hit = Hit { side: way, time: now.time, speed, height: touch.height }
+      }
+
       keep(edit poses, now, track, conditions.drag)
       now.rebound(way, bounce)
       keep(edit poses, now, track, conditions.drag)
@@ -241,6 +254,11 @@ fn is_calm(energy: F64, track: Track, edge: Int) -> Bool {
   energy == 0.0 or energy < min(to_left, to_right)
 }
 
+// How fast the body is turning, in radians per second.
+fn spin(now: Pose, track: Track) -> F64 {
+  (2.0 * gravity * now.energy / now.pivot(track).inertia).sqrt()
+}
+
 // One step of the equation of motion. It's cut short where the body runs out of room or turns back,
 // so the body only goes one way within it. Speeds and angles are measured along that way.
 fn next_swing(now: Pose, track: Track, room: F64, conditions: Conditions) -> Swing {
@@ -248,7 +266,7 @@ fn next_swing(now: Pose, track: Track, room: F64, conditions: Conditions) -> Swi
 
   pivot = now.pivot(track)
   sign = now.heading(track).sign
-  speed = (2.0 * gravity * now.energy / pivot.inertia).sqrt()
+  speed = spin(now, track)
   strongest_pull = gravity * pivot.reach / pivot.inertia
   longest = min(frame_seconds, conditions.seconds - now.time)
   seconds = min(longest, step_size / max(speed, strongest_pull.sqrt()))
