@@ -4,9 +4,11 @@ import vectors { vec2 }
 import ./body { Body, Weight }
 import ./geometry { Point, Vector, to_mm }
 import ./outline { Outline }
-import ./pose { Pose }
+import ./pose { Pose, Way }
+import ./rolling { Conditions }
 import ./samples { at }
 import ./slope { Slope }
+import ./stops { Stops }
 import ./track { Track }
 
 pub type Bearing = Int where 0 <= it < 72
@@ -68,4 +70,32 @@ pub fn in_room(track: Track, pose: Pose, point: Point) -> Vector {
 
 pub fn total_energy(track: Track, pose: Pose) -> F64 {
   in_room(track, pose, track.body.balance_point).y + pose.energy
+}
+
+// How far the body reaches past that end of the ledge.
+pub fn depth_of(track: Track, pose: Pose, side: Way, ledge: F64) -> F64 {
+  depths = track.body.outline.corners.map(corner => {
+    x = on_ledge(track, pose, corner).x
+    if side == :left { -x } else { x - ledge }
+  })
+
+  depths.max() else panic("an outline has corners")
+}
+
+// A stop's distance from the shape as it starts, in millimeters, and its bounce.
+pub data Wall { gap: Percent, bounce: Percent }
+
+// A ledge with a stop at each end, near enough to be hit.
+pub data Pen { left: Wall, right: Wall }
+
+pub fn Pen.stops(self) -> Stops {
+  Stops { left: F64(@left.bounce) / 100.0, right: F64(@right.bounce) / 100.0 }
+}
+
+// Its lengths are whole nanometers, as a scene's are, so a gap of 0 leaves one or two of those.
+pub fn Pen.around(self, track: Track, tilt: F64, drag: F64, seconds: F64) -> Conditions {
+  held = Pose.held(track, tilt, 0.0)
+  reach = Way.all.map(side => (depth_of(track, held, side, 0.0) * 1e6 + 0.5).ceil() / 1e6)
+  start = F64(@left.gap) + reach[0]
+  Conditions { ledge: start + reach[1] + F64(@right.gap), start, drag, seconds, stops: @stops() }
 }

@@ -1,15 +1,24 @@
 // A scene and its mirror image have to get mirrored answers, which catches a slip that's made on
 // only one side: at one end of the ledge, or while rolling one way.
 import ./exhibit { Exhibit, Study }
-import ./generated { Drag, Percent, Sample, Tilt, on_ledge }
+import ./generated { Drag, Pen, Percent, Sample, Tilt, on_ledge }
 import ./geometry { Point }
+import ./pose { Way }
 import ./rolling { Outcome }
 import ./samples { block, plain }
 import ./scene
+import ./stops { Stops }
 import ./track { Track }
 
 // `start` is in percent of the ledge.
-data Setup { track: Track, tilt: Int, drag: F64, ledge: Int, start: Percent }
+data Setup {
+  track: Track,
+  tilt: Int,
+  drag: F64,
+  ledge: Int,
+  start: Percent,
+  stops: Stops = Stops {},
+}
 
 fn flipped(point: Point, sign: Int) -> Point { Point { x: sign * point.x, y: point.y } }
 
@@ -18,12 +27,17 @@ fn Setup.study(self, sign: Int) -> Study? {
   body = @track.body
   corners = body.outline.corners.map(corner => "{flipped(corner, sign)}")
   weights = body.weights.map(weight => "weight {weight.grams} at {flipped(weight.at, sign)}")
+  walls = Way.all.filter_map(side => {
+    "stop {(if sign < 0 { side.opposite() } else { side }).name} {try @stops.bounce(side)}"
+  })
+
   text = """
     slope {F64(sign) * @track.slope.degrees}
     ledge {@ledge}
     start {F64(@ledge * (50 + sign * (@start - 50))) / 100.0}
     drag {@drag}
     time 1
+    {walls.join("\n")}
     shape Sample
     outline {corners.join(" ")}
     {weights.join("\n")}
@@ -62,6 +76,12 @@ fn check_mirror(setup: Setup) {
   (roll, other) = (study.runs[0].roll, image.runs[0].roll)
   expect other.outcome == mirrored(roll.outcome, edges)
   expect other.last().time.is_near(roll.last().time, 1e-4)
+  expect (other.first_hit is none) == (roll.first_hit is none)
+  if (roll.first_hit, other.first_hit) is (some(hit), some(image_hit)) {
+    expect image_hit.side == hit.side.opposite() and image_hit.time.is_near(hit.time, 1e-4)
+    expect image_hit.speed.is_near(hit.speed, 0.1) and image_hit.height.is_near(hit.height, 0.01)
+  }
+
   here = on_ledge(study.track, roll.last(), study.track.body.balance_point)
   there = on_ledge(image.track, other.last(), image.track.body.balance_point)
   expect there.x.is_near(F64(setup.ledge) - here.x, 0.01) and there.y.is_near(here.y, 0.01)
@@ -81,4 +101,23 @@ test "so does a block that starts flat, on or over either end of the ledge" {
   track = plain(block(20.0, 40.0), each(0.0, 30.0))
   (tilt, start) = (each(0, 90, 180, 270), each(0, 9, 10, 19, 20, 21))
   check_mirror(Setup { track, tilt, drag: 0.5, ledge: 100, start })
+}
+
+test "so does a generated scene with stops" (sample: Sample, tilt: Tilt, drag: Drag, pen: Pen) {
+  ledge = 3 * max(sample.width, sample.height) + pen.right.gap
+  start = 40 + pen.left.gap / 5
+  check_mirror(Setup {
+    track: sample.track(),
+    tilt,
+    drag: drag.rate,
+    ledge,
+    start,
+    stops: pen.stops(),
+  })
+}
+
+test "so does a block that starts or lands flat against a stop" {
+  track = plain(block(20.0, 20.0), each(0.0, 45.0, 55.0, -55.0))
+  (tilt, start) = (each(0, 90, 30), each(9, 10, 11, 30, 50))
+  check_mirror(Setup { track, tilt, drag: 0.5, ledge: 100, start, stops: Stops { left: 0.7 } })
 }

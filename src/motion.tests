@@ -1,10 +1,13 @@
 // Compares rolls with a slow, finely stepped model of the same rules, which shows that a roll loses
-// only what its landings and the drag cost, and takes the time that it should.
-import ./generated { Drag, Sample, Tilt, clockwise, total_energy }
+// only what its landings, its hits and the drag cost, and takes the time that it should.
+import ./generated { Drag, Pen, Sample, Tilt, clockwise, depth_of, on_ledge, total_energy }
+import ./forms
 import ./geometry { Vector }
-import ./pose { Pose }
-import ./rolling { Conditions }
+import ./outline { Outline }
+import ./pose { Pose, Way }
+import ./rolling { Conditions, Hit }
 import ./samples { block, plain }
+import ./stops { Stops }
 import ./track { Track }
 
 const gravity = 9810.0
@@ -97,6 +100,76 @@ fn check_landing(track: Track, before: Pose, after: Pose) {
   model = Model.of(track, before).landed(track, after.corner)
   expect after.time == before.time
   expect Model.of(track, after).spin.is_near(model.spin, 1e-6)
+}
+
+test "so does each turn, landing and hit between two stops" (
+  sample: Sample,
+  tilt: Tilt,
+  drag: Drag,
+  pen: Pen,
+) {
+  track = sample.track()
+  conditions = pen.around(track, F64(tilt).to_radians(), drag.rate, 0.5)
+  rolled = rolling.roll(track, conditions, F64(tilt).to_radians())
+  var hits = 0
+  for index in 1..rolled.poses.size {
+    (before, after) = (rolled.poses[index - 1], rolled.poses[index])
+    if after == before { continue }
+    if after.corner != before.corner {
+      check_landing(track, before, after)
+    } else if after.time != before.time or after.lean != before.lean {
+      check_turn(track, drag.rate, before, after)
+    } else {
+      check_hit(track, conditions, before, after)
+      if hits == 0 {
+        check_first_hit(track, conditions.ledge, before, rolled.first_hit)
+      }
+
+      hits += 1
+    }
+  }
+
+  expect (hits == 0) == (rolled.first_hit is none)
+}
+
+// Whatever changes the motion at once, on one corner, has to be a stop that's in the way.
+fn check_hit(track: Track, conditions: Conditions, before: Pose, after: Pose) {
+  side = before.heading(track)
+  expect depth_of(track, before, side, conditions.ledge).abs() < 2e-6
+  bounce = conditions.stops.bounce(side) else panic("both ends have stops")
+  expect Model.of(track, after).spin.is_near(-bounce * Model.of(track, before).spin, 1e-9)
+}
+
+// The touching point's speed is measured by turning the body on for a moment.
+fn check_first_hit(track: Track, ledge: F64, before: Pose, reported: Hit?) {
+  hit = reported else panic("a hit is reported")
+  expect hit.side == before.heading(track) and hit.time == before.time
+  wall = if hit.side == :left { 0.0 } else { ledge }
+  spots = track.body.outline.corners.map(corner => on_ledge(track, before, corner))
+  spot = spots.first_where(each => each.x.is_near(wall, 2e-6) and each.y.is_near(hit.height, 1e-6))
+    else panic("a corner touches at that height")
+  offset = spot - on_ledge(track, before, track.body.outline.corners[before.corner])
+  moved = clockwise(offset, Model.of(track, before).spin * 1e-8).x - offset.x
+  expect hit.speed.is_near(hit.side.sign * moved / 1e-8, 0.01 + 1e-4 * hit.speed)
+}
+
+// How far a smooth wheel's center rises as it turns back by a thousandth of a radian is its radius
+// times that angle, times the sine of the slope. These wheels pass many corners on the way.
+test "a wheel leans at the first hit that leaves it unable to turn back by a thousandth of a radian" {
+  side = each(Way.all)
+  track = plain(Outline(forms.wheel(4000.0, 40_000)), side.sign * 5.0)
+  conditions = Conditions {
+    ledge: 4200.0,
+    start: 2100.0,
+    drag: 0.0,
+    seconds: 60.0,
+    stops: Stops { left: 0.9, right: 0.9 },
+  }
+
+  rolled = rolling.roll(track, conditions, 0.0)
+  needed = 2000.0 * 0.001 * 5.0.to_radians().sin()
+  expect rolled.outcome == :leans(side)
+  expect 0.8 * needed < rolled.last().energy < needed
 }
 
 test "a shape is only stopped once it can't rock by a thousandth of a radian" (

@@ -1,21 +1,12 @@
 // Checks the rules for stops, by looking at every corner of a shape.
-import ./generated { Percent, Sample, Tilt, on_ledge }
+import ./generated { Drag, Pen, Percent, Sample, Tilt, depth_of, in_room, on_ledge, total_energy }
 import ./outline { Outline }
 import ./pose { Pose }
+import ./rests
 import ./rolling { Conditions, InsideStop }
 import ./samples { block, plain, points }
 
 const slack = 2e-6  // Millimeters. Places are rounded to a nanometer.
-
-// How far the body reaches past that end of the ledge.
-fn depth_of(pose: Pose, track: Track, side: Way, ledge: F64) -> F64 {
-  depths = track.body.outline.corners.map(corner => {
-    x = on_ledge(track, pose, corner).x
-    if side == :left { -x } else { x - ledge }
-  })
-
-  depths.max() else panic("an outline has corners")
-}
 
 test "a start is refused just if some corner is inside a stop" (
   sample: Sample,
@@ -34,11 +25,11 @@ test "a start is refused just if some corner is inside a stop" (
 
   held = Pose.held(track, F64(tilt).to_radians(), conditions.start)
   _ = rolling.roll(track, conditions, F64(tilt).to_radians()) catch e {
-    expect e is InsideStop(stop) and depth_of(held, track, stop.side, ledge) > -slack
+    expect e is InsideStop(stop) and depth_of(track, held, stop.side, ledge) > -slack
     return
   }
 
-  expect Way.all.all(side => depth_of(held, track, side, ledge) < slack)
+  expect Way.all.all(side => depth_of(track, held, side, ledge) < slack)
 }
 
 // The corner that a body stands on as it turns from its first edge toward that side.
@@ -92,6 +83,52 @@ test "a body is clear of the wall until its touch, and there it's against it" (
       expect spots.any(
         spot => side.sign * spot.x > gap - slack and spot.y.is_near(met.height, slack)
       )
+    }
+  }
+}
+
+test "between two stops, a shape never enters one, slips, skips a corner or gains energy" (
+  sample: Sample,
+  tilt: Tilt,
+  drag: Drag,
+  pen: Pen,
+) {
+  track = sample.track()
+  corners = track.body.outline.corners
+  conditions = pen.around(track, F64(tilt).to_radians(), drag.rate, 2.0)
+  rolled = rolling.roll(track, conditions, F64(tilt).to_radians())
+  expect rolled.outcome is not :reaches_end(_)
+
+  var before = rolled.first()
+  for now in rolled.poses {
+    expect Way.all.all(side => depth_of(track, now, side, conditions.ledge) < slack)
+    expect total_energy(track, now) <= total_energy(track, before) + slack
+    stood_on = corners[before.corner]
+    expect (on_ledge(track, now, stood_on) - on_ledge(track, before, stood_on)).length() < slack
+    expect (now.corner - before.corner + 1).floor_mod(corners.size) <= 2
+    before = now
+  }
+}
+
+test "a shape that leans is against that stop, and would fall without it" (
+  sample: Sample,
+  tilt: Tilt,
+  pen: Pen,
+) {
+  track = sample.track()
+  conditions = pen.around(track, F64(tilt).to_radians(), 3.0, 600.0)
+  rolled = rolling.roll(track, conditions, F64(tilt).to_radians())
+  if rolled.outcome is :rests(edge) { expect rests.find(track).any(rest => rest.edge == edge) }
+  if rolled.outcome is :rests(_) | :balances { return }
+
+  // With a drag, nothing keeps moving.
+  :leans(side) = rolled.outcome else panic("it doesn't settle")
+  last = rolled.last()
+  expect depth_of(track, last, side, conditions.ledge).abs() < slack
+  plumb_line = in_room(track, last, track.body.balance_point).x
+  for corner in track.body.outline.corners {
+    if on_ledge(track, last, corner).y < 1e-9 {
+      expect side.sign * (plumb_line - in_room(track, last, corner).x) > 0.0
     }
   }
 }
