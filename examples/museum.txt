@@ -3,6 +3,7 @@ title An egg, a wheel and a weighted toy
 slope 4
 ledge 600
 start 140
+stop right
 drag 0.8
 
 shape Egg

@@ -9,6 +9,7 @@ import ./report
 import ./rests { Class }
 import ./stage { Drawing, View }
 import ./svg { label, pixels }
+import ./track { Track }
 
 const style: Html = embed "style.html"
 
@@ -21,6 +22,7 @@ const lanes_x = 240.0
 const lanes_y = 34.0  // Below the name, which may be long.
 const charts_x = card_width - padding - charts.width - lanes_x  // From a lane's left side.
 const caption_height = 30.0
+const hit_height = 18.0  // For a second line of the caption.
 const portrait_y = 54.0
 
 pub fn draw(exhibit: Exhibit) -> Text {
@@ -79,12 +81,21 @@ fn card(study: Study, view: View) -> Drawing {
 
 fn lane(study: Study, run: Run, view: View) -> Drawing {
   scene = view.draw(study, run.roll)
-  caption =
-    label("outcome", 0.0, 15.0, "From {report.start(run)}, it {report.outcome(run, study.track)}")
-  graphs = moved(charts_x, caption_height - 6.0, charts.draw(study.track, run.roll, view.timeline))
+  words = caption(run, study.track)
+  graphs = moved(charts_x, words.height - 6.0, charts.draw(study.track, run.roll, view.timeline))
   Drawing {
-    content: "{caption}{moved(0.0, caption_height, scene.content)}{graphs}",
-    height: caption_height + max(scene.height, charts.height),
+    content: "{words.content}{moved(0.0, words.height, scene.content)}{graphs}",
+    height: words.height + max(scene.height, charts.height),
+  }
+}
+
+fn caption(run: Run, track: Track) -> Drawing {
+  outcome = label("outcome", 0.0, 15.0, "From {report.start(run)}, it {report.outcome(run, track)}")
+  hit = report.first_hit(run, track)
+    else return Drawing { content: outcome, height: caption_height }
+  Drawing {
+    content: "{outcome}{label("hit", 0.0, 15.0 + hit_height, hit)}",
+    height: caption_height + hit_height,
   }
 }
 

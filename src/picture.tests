@@ -8,6 +8,17 @@ test "each roll has a stage, with its outcome in words" {
   expect svg.contains("From a tilt of 45°, it balances on corner 2")
 }
 
+test "each stage has the stops, and a roll's first hit is under its outcome" {
+  domino = "shape Domino\noutline 0,0 20,0 20,100 0,100\ntilt 15 -20"
+  svg = picture_of("ledge 200\nstart 140\nstop right\n{domino}")
+  expect svg.count("class='ledge stop'") == 2 and svg.count("First hits") == 1
+  expect svg.contains("A level ledge of 200 mm. The right end has a stop with a bounce of 0.5.")
+  expect svg.contains(
+    ">First hits the right stop after 0.23 s, at 431 mm/s, 77.4 mm above the ledge.<"
+  )
+  expect not picture_of(domino).contains("class='ledge stop'")
+}
+
 test "a name can't add markup" {
   svg = picture_of("title </title>\nshape <script>&\u{1}\nwheel 40")
   expect svg.count("</title>") == 1 and svg.contains("&lt;script&gt;&amp;\u{fffd}")

@@ -17,6 +17,9 @@ pub fn Stops.bounce(self, side: Way) -> Bounce? {
   }
 }
 
+// The ends that have a stop, left first.
+pub fn Stops.sides(self) -> List<Way> { Way.all.filter(side => @bounce(side) is not none) }
+
 // Whether a body at this tilt, whose balance point is `gap` millimeters short of the wall on that
 // side, does more than touch it.
 pub fn is_inside(track: Track, side: Way, tilt: F64, gap: F64) -> Bool {

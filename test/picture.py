@@ -2,6 +2,7 @@
 """Plays the built program's SVG as a browser would. What a viewer sees has to keep the rules, and
 be the roll that the report describes."""
 import bisect
+import collections
 import itertools
 import math
 import os
@@ -13,7 +14,12 @@ SVG = "{http://www.w3.org/2000/svg}"
 SLACK = 0.05  # In pixels. Coordinates are written to two decimal places.
 OPENING = 0.8  # Seconds that the picture waits before the rolls begin.
 SLOW = 2
-LEDGE, START = 800, 330
+
+# A ledge's length, the start along it, and its stops.
+Ledge = collections.namedtuple("Ledge", "length start stops")
+OPEN = Ledge(800, 330, {})
+WALLED = Ledge(170, 80, {"left": 0.9, "right": 0.6})
+HALF_WALLED = Ledge(170, 80, {"right": 0})
 
 SHAPES = """
 shape Egg
@@ -86,11 +92,14 @@ class Animation:
 class Stage:
     """The ledge's top is the x axis, and y points down into it."""
 
-    def __init__(self, lane):
+    def __init__(self, lane, ledge):
+        self.ledge = ledge
         self.texts = [text.text for text in lane.iter(SVG + "text")]
         element = lane.find(f"{SVG}g/{SVG}g[@class='stage']")
         self.slope = transforms(element)[1][0]
-        self.scale = float(element.find(SVG + "rect").get("width")) / LEDGE
+        self.scale = float(element.find(SVG + "rect").get("width")) / ledge.length
+        boxes = element.findall(SVG + "rect[@class='ledge stop']")
+        self.stops = [[float(box.get(name)) for name in ("x", "y", "width")] for box in boxes]
         self.ghost = element.find(f"{SVG}g/{SVG}polygon[@class='ghost']/..")
         groups = [g for g in element.iter(SVG + "g") if g.find(SVG + "animateTransform") is not None]
         self.animations = [Animation(group.find(SVG + "animateTransform")) for group in groups]
@@ -111,9 +120,14 @@ class Stage:
     def balance_point(self, time):
         return self.place(time, [(0, 0)])[0]
 
+    def depth(self, side, x):
+        """How far beyond that end of the ledge a point is."""
+        return -x if side == "left" else x - self.ledge.length * self.scale
+
     def moment(self, seconds):
-        """When the picture shows that many seconds of the roll."""
-        return (OPENING + seconds * SLOW) / self.turning.seconds
+        """When the picture shows that many seconds of the roll. Short rolls may all be over, and
+        then it's just before the picture plays again."""
+        return min((OPENING + seconds * SLOW) / self.turning.seconds, 0.999)
 
     def moments(self):
         """Every key, and a moment between each two."""
@@ -137,6 +151,17 @@ def check_rolling(stage):
         before = now
 
 
+def check_stops(stage):
+    """Each stop's face is at its end of the ledge, and the shape stays short of it and its top."""
+    assert len(stage.stops) == len(stage.ledge.stops)
+    for side, (left, top, width) in zip(stage.ledge.stops, stage.stops):
+        assert abs(min(stage.depth(side, x) for x in (left, left + width))) < SLACK
+        for time in stage.moments():
+            for x, y in stage.place(time, stage.corners):
+                assert stage.depth(side, x) < SLACK, f"is inside the {side} stop at {time}"
+                assert y > top - SLACK, f"is taller than the {side} stop at {time}"
+
+
 def check_trails(stage):
     """The end of the part of a trail that shows is at its pen."""
     assert len(stage.trails) == len(stage.pens)
@@ -158,10 +183,10 @@ def check_trails(stage):
 class Told:
     """What the report says of one roll. `shape` is all that it says of that roll's shape."""
 
-    def __init__(self, shape, line):
-        self.shape = shape
+    def __init__(self, shape, line, hit):
+        self.shape, self.hit = shape, hit
         self.tilt, self.words = re.fullmatch(r"  From a tilt of (\S+)°: (.*)", line).groups()
-        self.verdict = re.match(r"stays|rests|balances|reaches the \w+|is still", self.words)[0]
+        self.verdict = re.match(r"stays|rests|leans|balances|reaches the \w+|is still", self.words)[0]
         self.seconds = float(self.find(r"after (\S+) s") or 0)
         right, left = self.find(r"(\S+) mm to the right"), self.find(r"(\S+) mm to the left")
         self.distance = float(right or 0) - float(left or 0)
@@ -184,7 +209,7 @@ def check_shape(stage, told):
 def check_start(stage, told):
     assert stage.texts[0] == f"From a tilt of {told.tilt}°, it {told.words}"
     assert same_tilt(stage.turning.at(0)[0], float(told.tilt))
-    assert abs(stage.balance_point(0)[0] - START * stage.scale) < SLACK
+    assert abs(stage.balance_point(0)[0] - stage.ledge.start * stage.scale) < SLACK
     (dx, dy), (tilt,) = transforms(stage.ghost)
     ghost = [(x + dx, y + dy) for x, y in turned(tilt, points(stage.ghost[0]))]
     assert max(map(math.dist, ghost, stage.place(0, stage.corners))) < SLACK
@@ -192,7 +217,7 @@ def check_start(stage, told):
 
 def check_distance(stage, told, times):
     """The reported distance, which is rounded to a tenth of a millimeter, is within those shown."""
-    moved = [stage.balance_point(time)[0] / stage.scale - START for time in times]
+    moved = [stage.balance_point(time)[0] / stage.scale - stage.ledge.start for time in times]
     slack = 0.05 + SLACK / stage.scale
     assert min(moved) - slack < told.distance < max(moved) + slack, f"{moved} mm: {told.words}"
 
@@ -205,14 +230,15 @@ def check_end(stage, told):
     for animation, still in zip(stage.animations, stage.stills):
         assert animation.at(end) == animation.values[-1] == still, "doesn't stay as it ended"
 
+    length = stage.ledge.length * stage.scale
     corners = stage.place(end, stage.corners)
     down = {index + 1: x for index, (x, y) in enumerate(corners) if abs(y) < SLACK}
     if told.verdict == "reaches the left":
         assert min(down.values()) < SLACK
     elif told.verdict == "reaches the right":
-        assert max(down.values()) > LEDGE * stage.scale - SLACK
+        assert max(down.values()) > length - SLACK
     else:
-        assert all(0 < x < LEDGE * stage.scale for x in down.values())
+        assert all(0 < x < length for x in down.values())
 
     if edge := told.find(r"on edge (\d+)"):
         assert {int(edge), int(edge) % len(corners) + 1} <= down.keys()
@@ -220,6 +246,30 @@ def check_end(stage, told):
         assert same_tilt(stage.turning.at(end)[0], float(tilt))
     if corner := told.find(r"on corner (\d+)"):
         assert list(down) == [int(corner)]
+    if side := told.find(r"on the (\w+) stop"):
+        assert abs(max(stage.depth(side, x) for x, _ in corners)) < SLACK, "leans on nothing"
+
+
+def check_hit(stage, told):
+    """The shape is first shown at a stop when and where the report says, if it ever is."""
+    assert [text for text in stage.texts if "hits" in text] == ([told.hit] if told.hit else [])
+    touches = (
+        (time, side, -y / stage.scale)
+        for time in stage.turning.times[:-1]
+        for x, y in stage.place(time, stage.corners)
+        for side in stage.ledge.stops
+        if stage.depth(side, x) > -SLACK
+    )
+    if not told.hit:
+        assert not any(touches), f"hits a stop: {told.words}"
+        return
+
+    pattern = r"First hits the (\w+) stop after (\S+) s, at \d+ mm/s, (\S+) mm above the ledge\."
+    side, seconds, height = re.fullmatch(pattern, told.hit).groups()
+    early, late = (stage.moment(float(seconds) + lag) for lag in (-0.006, 0.006))
+    first = list(itertools.takewhile(lambda touch: touch[0] < late, touches))
+    assert all(time > early and at == side for time, at, _ in first), told.hit
+    assert any(abs(mm - float(height)) < 0.05 + SLACK / stage.scale for *_, mm in first), told.hit
 
 
 def check_rocking(stage, told):
@@ -235,41 +285,47 @@ def check_rocking(stage, told):
     assert max(swings - 1, 0) == told.rocks, f"{swings} swings: {told.words}"
 
 
-def run(slope, seconds):
+def run(ledge, slope, seconds):
     """Returns a stage and a part of the report for each roll."""
     with open("scene.txt", "w") as scene:
-        scene.write(f"slope {slope}\nledge {LEDGE}\nstart {START}\ntime {seconds}\nslow {SLOW}")
+        scene.write(f"slope {slope}\nledge {ledge.length}\nstart {ledge.start}\n")
+        scene.writelines(f"stop {side} {bounce}\n" for side, bounce in ledge.stops.items())
+        scene.write(f"time {seconds}\nslow {SLOW}")
         scene.write(SHAPES)
     command = [os.environ["PROGRAM"], "scene.txt", "out.svg"]
     report = subprocess.check_output(command, encoding="utf-8")
     picture = ET.parse("out.svg")
     durations = {each.get("dur") for each in picture.iterfind(".//*[@dur]")}
     assert len(durations) == 1, "the animations don't share a clock"
-    stages = [Stage(lane) for lane in picture.iterfind(f".//{SVG}text[@class='outcome']/..")]
+    lanes = picture.iterfind(f".//{SVG}text[@class='outcome']/..")
+    stages = [Stage(lane, ledge) for lane in lanes]
     shapes = report.split("\n\n")
-    tolds = [Told(shape, line) for shape in shapes for line in re.findall(r"  From .*", shape)]
+    pattern = r"(  From .*)(?:\n    (First .*))?"
+    tolds = [Told(shape, *lines) for shape in shapes for lines in re.findall(pattern, shape)]
     assert len(stages) == len(tolds) == 8
     return stages, tolds
 
 
 verdicts = set()
-for slope in (0, 3, 25, -25):
-    stages, tolds = run(slope, 6)
+for ledge, slope in itertools.product((OPEN, WALLED, HALF_WALLED), (0, 3, 25, -25)):
+    stages, tolds = run(ledge, slope, 6)
     for stage, told in zip(stages, tolds):
         assert stage.slope == slope
         check_rolling(stage)
+        check_stops(stage)
         check_trails(stage)
         check_shape(stage, told)
         check_start(stage, told)
         check_end(stage, told)
+        check_hit(stage, told)
         check_rocking(stage, told)
         verdicts.add(told.verdict)
 
     # A roll that's cut short is reported where the whole roll's picture shows it at that time. It
     # may fall between two frames, so it's only right to within a third of a frame.
     for seconds in (0.1, 0.4, 2):
-        for stage, told in zip(stages, run(slope, seconds)[1]):
+        for stage, told in zip(stages, run(ledge, slope, seconds)[1]):
             times = [stage.moment(seconds + lag) for lag in (-0.005, 0, 0.005)]
             check_distance(stage, told, times)
 
-assert len(verdicts) == 6, f"the scenes only reach these outcomes: {verdicts}"
+assert len(verdicts) == 7, f"the scenes only reach these outcomes: {verdicts}"

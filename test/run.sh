@@ -10,7 +10,8 @@ examples=$(dirname "$0")/../examples
 
 "$PROGRAM" "$examples/museum.txt" museum.svg > out
 expect_text 'From a tilt of 10°: rests on edge 21'
-expect_text 'From a tilt of 0°: reaches the right end'
+expect_text 'From a tilt of 0°: leans on the right stop'
+expect_text '    First hits the right stop'
 expect_text 'From a tilt of 110°: rests on edge 3'
 
 # The weighted wheel ends up uphill of where it began.
