@@ -11,26 +11,39 @@ SECONDS = 30
 # A bowl whose corners are exactly on a parabola, so that rounding can't dent it.
 BOWL = [f"outline {x}e-1,{x * x}e-6" for x in range(-MANY // 2, MANY // 2)]
 SQUARE = "outline 0,0 40,0 40,40 0,40"
+STOPS = "slope 60\nstop left\nstop right"
 
-# The slope, the lines of the shapes, the exit code, and some of what's printed.
+# The ledge's settings, the lines of the shapes, the exit code, and some of what's printed.
 CASES = {
-    "a level wheel": (0, [f"wheel 100000 {MANY}"], 0, "200,000 resting places"),
-    "a nearly level wheel": (0.000001, [f"wheel 100000 {MANY}"], 0, "200,000 resting places"),
-    "an egg": (3, [f"egg 100000 130000 {MANY}"], 0, "200000 corners"),
-    "a toy": (-3, [f"toy 100000 160000 {MANY}", "weight 300 at 0,-30000"], 0, "200001 corners"),
-    "an outline": (0, BOWL, 0, "200000 corners"),
-    "a late dent": (0, [*BOWL, "outline 0,9000"], 1, "crosses itself at 0,9000"),
-    "an outline given twice": (0, BOWL + BOWL, 1, "crosses itself"),
-    "weights": (0, [SQUARE, *["weight 1 at 10,10"] * MANY], 0, "point at 10,10."),
-    "traces": (0, [SQUARE, *["trace 10,10"] * (MANY // 4)], 0, "stays at rest"),
-    "tilts": (0, [SQUARE, *["tilt 90"] * (MANY // 20)], 0, "stays at rest on edge 2"),
-    "shapes": (0, [SQUARE, *["shape Another", SQUARE] * (MANY // 40)], 0, "Another"),
+    "a level wheel": ("", [f"wheel 100000 {MANY}"], 0, "200,000 resting places"),
+    "a nearly level wheel": ("slope 0.000001", [f"wheel 100000 {MANY}"], 0, "200,000 resting places"),
+    "an egg": ("slope 3", [f"egg 100000 130000 {MANY}"], 0, "200000 corners"),
+    "a toy": ("slope -3", [f"toy 100000 160000 {MANY}", "weight 300 at 0,-30000"], 0, "200001 corners"),
+    "an outline": ("", BOWL, 0, "200000 corners"),
+    "a late dent": ("", [*BOWL, "outline 0,9000"], 1, "crosses itself at 0,9000"),
+    "an outline given twice": ("", BOWL + BOWL, 1, "crosses itself"),
+    "weights": ("", [SQUARE, *["weight 1 at 10,10"] * MANY], 0, "point at 10,10."),
+    "traces": ("", [SQUARE, *["trace 10,10"] * (MANY // 4)], 0, "stays at rest"),
+    "tilts": ("", [SQUARE, *["tilt 90"] * (MANY // 20)], 0, "stays at rest on edge 2"),
+    "shapes": ("", [SQUARE, *["shape Another", SQUARE] * (MANY // 40)], 0, "Another"),
+    "a wheel between stops": (
+        f"{STOPS}\nledge 100400\nstart 50200",
+        [f"wheel 100000 {MANY}"],
+        0,
+        "leans on the right stop",
+    ),
+    "tilts between stops": (
+        f"{STOPS}\nledge 70\nstart 40",
+        [SQUARE, *["tilt 90"] * (MANY // 100)],
+        0,
+        "leans on the right stop",
+    ),
 }
 
 
-def trouble(slope, lines, exit_code, words):
+def trouble(settings, lines, exit_code, words):
     with open("scene.txt", "w") as scene:
-        scene.write("\n".join([f"slope {slope}", "time 1", "shape Large", *lines]))
+        scene.write("\n".join([settings, "time 1", "shape Large", *lines]))
     command = [os.environ["PROGRAM"], "scene.txt", "out.svg"]
     try:
         result = subprocess.run(command, capture_output=True, encoding="utf-8", timeout=SECONDS)
