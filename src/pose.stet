@@ -129,6 +129,17 @@ pub spec fn hands_over(before: Pose, after: Pose, track: Track) -> Bool {
     or (share_edge(after, before, track) and lands(before, after, track.edges[after.corner]))
 }
 
+// The body turns back from that side at once, on the same corner. Energy goes as the square of the
+// rate of turning, so that's what the bounce leaves.
+pub spec fn rebounds(before: Pose, after: Pose, side: Way, bounce: F64) -> Bool {
+  stays_put(before, after)
+    and after.time == before.time
+    and after.lean == before.lean
+    and after.way != side
+    and after.energy <= before.energy
+    and after.energy == before.energy * bounce * bounce
+}
+
 // The body held still at this tilt, with its balance point `start` millimeters along the ledge.
 pub fn Pose.held(track: Track, tilt: F64, start: F64) -> Pose {
   claim is_clear_of_ledge(result, track)
@@ -216,22 +227,33 @@ fn Pose.limit(self, track: Track, stop: Amount?) -> F64 {
   }
 }
 
-pub fn Pose.room(self, track: Track, stop: Amount?) -> F64 { (@limit(track, stop) - @lean).abs() }
+// How many radians that is from its lean.
+pub fn Pose.room(self, track: Track, stop: Amount?) -> F64 {
+  proved require is_clear_of_ledge(self, track)
+  claim if stop is none and not (result > 0.0) {
+    @lean == if @heading(track) == :left { 0.0 } else { @pivot(track).sweep }
+  }
 
-// Whether the body's weight turns it this way. A flat edge that's only just tipping is judged at
-// its far corner, so that it doesn't matter which of the two the body stands on.
+  (@limit(track, stop) - @lean).abs()
+}
+
+// Whether the body's weight turns it this way. If the edge behind its corner is flat, the far end
+// of that counts too, so that it doesn't matter which of the two the body stands on.
 pub fn Pose.is_pressed(self, track: Track, way: Way) -> Bool {
   proved require is_clear_of_ledge(self, track)
 
-  if @is_pulled(track, way) { return true }
-  if @lean != (if way == :left { @pivot(track).sweep } else { 0.0 }) { return false }
-  var behind = copy self
-  behind.hand_over(track)
-  behind.is_pulled(track, way)
+  if is_pulled(@pivot(track), @lean, way) { return true }
+  count = track.pivots.size
+  (before, after) = (track.pivots[previous(@corner, count)], track.pivots[next(@corner, count)])
+  match way {
+    :left => @lean == @pivot(track).sweep and is_pulled(after, 0.0, way)
+    :right => @lean == 0.0 and is_pulled(before, before.sweep, way)
+  }
 }
 
-fn Pose.is_pulled(self, track: Track, way: Way) -> Bool {
-  way.sign * @pull(track) >= hair and @pivot(track).reach != 0.0
+// The balance point is to that side of the corner, by more than it could be and still balance.
+fn is_pulled(pivot: Pivot, lean: F64, way: Way) -> Bool {
+  way.sign * (pivot.first_angle + lean).sin() >= hair and pivot.reach != 0.0
 }
 
 pub fn Pose.is_balanced(self, track: Track) -> Bool {
@@ -270,7 +292,13 @@ pub fn Pose.height(self, track: Track) -> F64 {
 pub fn Pose.turn(edit self, track: Track, since: Pose, swing: Swing, stop: Amount? = none) {
   proved require is_clear_of_ledge(self, track)
   proved require gains_nothing(since, self, track.pivots[@corner])
+  proved require (stop else 0.0) <= track.pivots[@corner].sweep
   claim is_clear_of_ledge(self, track)
+  claim match (old self).heading(track) {
+    :left => min(stop else 0.0, old @lean) <= @lean <= old @lean
+    :right => old @lean <= @lean <= max(stop else track.pivots[@corner].sweep, old @lean)
+  }
+
   claim stays_put(old self, self) and @time >= old @time
   claim gains_nothing(since, self, track.pivots[@corner])
   claim if swing.resistance == 0.0
@@ -328,23 +356,24 @@ fn Pose.energy_at(self, pivot: Pivot, losses: Losses, lean: F64) -> F64 {
 // Where the energy runs out, on the way to a lean that's too far. To stop any sooner would throw
 // energy away, and that adds up over thousands of swings.
 fn Pose.top_of_swing(self, pivot: Pivot, losses: Losses, too_far: Amount) -> Amount {
-  proved require losses.lean <= pivot.sweep and too_far <= pivot.sweep
   proved require spare_energy(self, pivot, losses.lean) >= 0.0
-  claim result <= pivot.sweep and spare_energy(self, pivot, result) >= 0.0
+  claim min(losses.lean, too_far) <= result <= max(losses.lean, too_far)
+  claim spare_energy(self, pivot, result) >= 0.0
   claim if losses.is_nothing() and not (spare_energy(self, pivot, too_far) >= 0.0) {
     is_top(self, pivot, result)
   }
 
   spec is_free = losses.is_nothing() and not (spare_energy(self, pivot, too_far) >= 0.0)
+  (low, high) = (min(losses.lean, too_far), max(losses.lean, too_far))
   var reached = losses.lean, beyond = too_far
   while not ((beyond - reached).abs() <= finest_angle) {
-    invariant reached <= pivot.sweep and beyond <= pivot.sweep
+    invariant low <= reached <= high and low <= beyond <= high
 
     // The top is always between a lean that the body can reach and one that it can't.
     invariant spare_energy(self, pivot, reached) >= 0.0
     invariant if is_free { not (spare_energy(self, pivot, beyond) >= 0.0) }
 
-    middle = ((reached + beyond) / 2.0).clamp(0.0, pivot.sweep)
+    middle = ((reached + beyond) / 2.0).clamp(low, high)
     if @energy_at(pivot, losses, middle) >= 0.0 { reached = middle } else { beyond = middle }
   }
 
@@ -378,6 +407,8 @@ pub fn Pose.hand_over(edit self, track: Track) {
 
 // Turns the body back from the stop on that side, at a share of its rate of turning.
 pub fn Pose.rebound(edit self, side: Way, bounce: Bounce) {
+  claim rebounds(old self, self, side, bounce)
+
   @way = side.opposite()
   @energy = @energy * bounce * bounce
 }

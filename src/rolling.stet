@@ -3,10 +3,10 @@ import ./geometry { next, to_nanometers }
 import ./pose {
   Amount, Pose, Swing, Way, finest_angle, gains_nothing, hand_over_moves_nothing, hands_over,
   is_clear_of_ledge, is_supported, lies_on, loses_nothing, overhangs_left, overhangs_right,
-  share_edge, spare_energy, stays_put,
+  rebounds, share_edge, spare_energy, stays_put,
 }
 import ./slope { is_above_edge }
-import ./stops { Leeway, Stops }
+import ./stops { Leeway, Stops, is_against, is_sound, stops_short }
 import ./terrain { Stretch }
 import ./track { Pivot, Track }
 
@@ -36,6 +36,10 @@ pub data Conditions {
 // Nanometers from the ledge's left end to its right one.
 pub fn Conditions.end(self) -> Int { to_nanometers(@ledge) }
 
+fn Conditions.leeway(self, track: Track, pose: Pose) -> Leeway {
+  @stops.leeway(track, pose.corner, pose.place, @end())
+}
+
 pub type Outcome = rests(edge: Int) | leans(Way) | balances | reaches_end(Way) | still_moving
 
 // `speed` is how fast the touching point was going toward the wall, in millimeters per second, and
@@ -55,13 +59,37 @@ pub data InsideStop { side: Way }
 
 pub fn roll(track: Track, conditions: Conditions, tilt: F64) -> Roll {
   // Nothing slips, skips or gains energy, and a hand-over leaves the balance point's height alone.
-  claim if succeeds { is_unbroken(result.poses, track, conditions.drag) }
+  claim if succeeds { is_unbroken(result.poses, track, conditions) }
   claim if succeeds {
     every index in 1..result.poses.size {
       if result.poses[index].corner != result.poses[index - 1].corner {
         identical(result.poses[index].height(track), result.poses[index - 1].height(track))
       }
     }
+  }
+
+  // It only hits a stop that it's against, and never goes further toward one than that.
+  claim if succeeds {
+    every index in 1..result.poses.size {
+      heeds_stops(
+        result.poses[index - 1],
+        result.poses[index],
+        track,
+        conditions,
+        conditions.leeway(track, result.poses[index - 1]),
+      )
+    }
+  }
+
+  // It never goes over an end that has a stop, and only leans where it's pressed against one.
+  claim if succeeds and result.outcome is :reaches_end(side) {
+    conditions.stops.bounce(side) is none
+  }
+
+  claim if succeeds and result.outcome is :leans(side) {
+    conditions.stops.bounce(side) is not none
+      and is_against(result.last(), conditions.leeway(track, result.last()), side)
+      and result.last().is_pressed(track, side)
   }
 
   // It starts where it's held, stays on the ledge, and ends as its outcome says.
@@ -91,25 +119,44 @@ pub fn roll(track: Track, conditions: Conditions, tilt: F64) -> Roll {
   if stop_entered(now, track, conditions) is some(side) { fail InsideStop { side } }
   if not 0 <= now.place <= ledge or now.overhang(track, ledge) is not none { fail OffTheLedge {} }
 
-  spec drag = conditions.drag
   var poses: List<Pose> = [now], first_hit: Hit? = none
-  var leeway = conditions.stops.leeway(track, now.corner, now.place, ledge)
+  var leeway = conditions.leeway(track, now)
   loop {
     // The poses that weren't kept only turned on the last kept corner, so the record has no gap.
-    invariant is_unbroken(poses, track, drag) and is_clear_of_ledge(now, track)
-    invariant turns(poses[poses.size - 1], now, track, drag)
-    invariant if drag == 0.0 {
+    invariant is_unbroken(poses, track, conditions) and is_clear_of_ledge(now, track)
+    invariant turns(poses[poses.size - 1], now, track, conditions)
+    invariant if conditions.drag == 0.0 {
       now.energy == spare_energy(poses[poses.size - 1], track.pivots[now.corner], now.lean)
     }
 
+    invariant 0 <= now.place <= ledge and every each in poses { 0 <= each.place <= ledge }
+
+    // The leeway is this corner's, and no pose so far has gone beyond its own.
+    invariant identical(leeway, conditions.leeway(track, now))
+    invariant identical(leeway, conditions.leeway(track, poses[poses.size - 1]))
+    invariant is_sound(leeway, conditions.stops, track, now.corner, now.place, ledge)
+    invariant stops_short(poses[poses.size - 1], now, leeway)
+    invariant every index in 1..poses.size {
+      heeds_stops(
+        poses[index - 1],
+        poses[index],
+        track,
+        conditions,
+        conditions.leeway(track, poses[index - 1]),
+      )
+    }
+
+    invariant conditions.stops.left is none or not overhangs_left(now, track)
+    invariant conditions.stops.right is none or not overhangs_right(now, track, ledge)
+
     if ending(now, track, leeway, ledge, conditions.seconds) is some(outcome) {
-      keep(edit poses, now, track, conditions.drag)
+      keep(edit poses, now, track, conditions)
       prove every index in 1..poses.size {
         if poses[index].corner != poses[index - 1].corner {
           identical(poses[index].height(track), poses[index - 1].height(track))
         }
       } by {
-        keeps_height(poses[index - 1], poses[index], track, drag)
+        keeps_height(poses[index - 1], poses[index], track, conditions)
       }
 
       return Roll { poses, outcome, first_hit }
@@ -121,13 +168,17 @@ pub fn roll(track: Track, conditions: Conditions, tilt: F64) -> Roll {
     if room > 0.0 {
       last = poses[poses.size - 1]
       now.turn(track, last, next_swing(now, track, room, conditions), stop)
-      if is_frame_due(last, now) { keep(edit poses, now, track, conditions.drag) }
+      if is_frame_due(last, now) { keep(edit poses, now, track, conditions) }
     } else if stop is none {
-      keep(edit poses, now, track, conditions.drag)
+      prove now.lean == if way == :left { 0.0 } else { track.pivots[now.corner].sweep }
+      keep(edit poses, now, track, conditions)
       now.hand_over(track)
-      keep(edit poses, now, track, conditions.drag)
-      leeway = conditions.stops.leeway(track, now.corner, now.place, ledge)
+      keep(edit poses, now, track, conditions)
+      leeway = conditions.leeway(track, now)
     }
+
+    prove conditions.stops.left is none or not overhangs_left(now, track)
+    prove conditions.stops.right is none or not overhangs_right(now, track, ledge)
 
     // A hit comes before anything else that happens just then, whether a landing or an ending.
     if leeway.reached(now, way) is some(touch) and conditions.stops.bounce(way) is some(bounce) {
@@ -136,9 +187,9 @@ pub fn roll(track: Track, conditions: Conditions, tilt: F64) -> Roll {
         first_hit = Hit { side: way, time: now.time, speed, height: touch.height }
       }
 
-      keep(edit poses, now, track, conditions.drag)
+      keep(edit poses, now, track, conditions)
       now.rebound(way, bounce)
-      keep(edit poses, now, track, conditions.drag)
+      keep(edit poses, now, track, conditions)
     }
   }
 }
@@ -147,6 +198,7 @@ pub fn roll(track: Track, conditions: Conditions, tilt: F64) -> Roll {
 // hasn't been rounded. Rounding alone can put a flat edge over the end, and that counts too.
 fn stop_entered(start: Pose, track: Track, conditions: Conditions) -> Way? {
   proved require is_clear_of_ledge(start, track)
+  claim if result is some(side) { conditions.stops.bounce(side) is not none }
 
   for (side, gap) in [
     (Way.left, conditions.start),
@@ -160,28 +212,52 @@ fn stop_entered(start: Pose, track: Track, conditions: Conditions) -> Way? {
   none
 }
 
-spec fn is_unbroken(poses: [Pose], track: Track, drag: F64) -> Bool {
+spec fn is_unbroken(poses: [Pose], track: Track, conditions: Conditions) -> Bool {
   poses.size > 0
     and (every each in poses { is_clear_of_ledge(each, track) })
-    and every index in 1..poses.size { follows(poses[index - 1], poses[index], track, drag) }
+    and every index in 1..poses.size { follows(poses[index - 1], poses[index], track, conditions) }
 }
 
-spec fn follows(before: Pose, after: Pose, track: Track, drag: F64) -> Bool {
+spec fn follows(before: Pose, after: Pose, track: Track, conditions: Conditions) -> Bool {
   opaque
 
-  turns(before, after, track, drag) or hands_over(before, after, track)
+  turns(before, after, track, conditions)
+    or hands_over(before, after, track)
+    or hits(before, after, conditions.stops, :left)
+    or hits(before, after, conditions.stops, :right)
 }
 
-spec fn turns(before: Pose, after: Pose, track: Track, drag: F64) -> Bool {
+spec fn hits(before: Pose, after: Pose, stops: Stops, side: Way) -> Bool {
+  stops.bounce(side) is some(bounce) and rebounds(before, after, side, bounce)
+}
+
+// `leeway` is for the corner that the body was on.
+spec fn heeds_stops(
+  before: Pose,
+  after: Pose,
+  track: Track,
+  conditions: Conditions,
+  leeway: Leeway,
+) -> Bool {
+  opaque
+
+  stops_short(before, after, leeway)
+    and (turns(before, after, track, conditions)
+      or hands_over(before, after, track)
+      or (hits(before, after, conditions.stops, :left) and is_against(before, leeway, :left))
+      or (hits(before, after, conditions.stops, :right) and is_against(before, leeway, :right)))
+}
+
+spec fn turns(before: Pose, after: Pose, track: Track, conditions: Conditions) -> Bool {
   is_clear_of_ledge(after, track)
     and stays_put(before, after)
     and after.time >= before.time
     and gains_nothing(before, after, track.pivots[after.corner])
-    and (drag != 0.0 or loses_nothing(before, after, track.pivots[after.corner]))
+    and (conditions.drag != 0.0 or loses_nothing(before, after, track.pivots[after.corner]))
 }
 
-proof fn keeps_height(before: Pose, after: Pose, track: Track, drag: F64) {
-  require follows(before, after, track, drag)
+proof fn keeps_height(before: Pose, after: Pose, track: Track, conditions: Conditions) {
+  require follows(before, after, track, conditions)
   claim if after.corner != before.corner { identical(after.height(track), before.height(track)) }
 
   if share_edge(before, after, track) { hand_over_moves_nothing(before, after, track) }
@@ -197,16 +273,29 @@ spec fn ends_so(outcome: Outcome, last: Pose, track: Track, ledge: Int, seconds:
     :rests(edge) => is_supported(last, track, ledge)
       and lies_on(last, track, edge)
       and is_above_edge(track.slope, track.body, edge)
-    :leans(_) => is_supported(last, track, ledge)
+    :leans(_) => is_supported(last, track, ledge) and not is_on_resting_place(last, track)
     :balances => is_supported(last, track, ledge) and last.energy == 0.0
     :still_moving => is_supported(last, track, ledge) and last.time >= seconds
   }
 }
 
-fn keep(edit poses: List<Pose>, now: Pose, track: Track, drag: F64) {
-  proved require is_unbroken(poses, track, drag) and is_clear_of_ledge(now, track)
-  proved require follows(poses[poses.size - 1], now, track, drag)
-  claim is_unbroken(poses, track, drag) and identical(poses, old poses + [now])
+spec fn is_on_resting_place(pose: Pose, track: Track) -> Bool {
+  any edge in 0..track.edges.size {
+    lies_on(pose, track, edge) and is_above_edge(track.slope, track.body, edge)
+  }
+}
+
+fn keep(edit poses: List<Pose>, now: Pose, track: Track, conditions: Conditions) {
+  proved require is_unbroken(poses, track, conditions) and is_clear_of_ledge(now, track)
+  proved require follows(poses[poses.size - 1], now, track, conditions)
+  proved require heeds_stops(
+    poses[poses.size - 1],
+    now,
+    track,
+    conditions,
+    conditions.leeway(track, poses[poses.size - 1]),
+  )
+  claim is_unbroken(poses, track, conditions) and identical(poses, old poses + [now])
 
   poses.push(now)
 }
@@ -223,6 +312,10 @@ fn ending(now: Pose, track: Track, leeway: Leeway, ledge: Int, seconds: F64) -> 
   claim match result {
     some(outcome) => ends_so(outcome, now, track, ledge, seconds)
     none => is_supported(now, track, ledge)
+  }
+
+  claim if result is some(:leans(side)) {
+    is_against(now, leeway, side) and now.is_pressed(track, side)
   }
 
   if now.overhang(track, ledge) is some(end) { return :reaches_end(end) }

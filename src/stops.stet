@@ -36,10 +36,35 @@ pub data Leeway { left: Touch?, right: Touch? }
 
 // For the corner `corner`, which is `place` nanometers along a ledge of `ledge`.
 pub fn Stops.leeway(self, track: Track, corner: Int, place: Int, ledge: Int) -> Leeway {
+  require 0 <= corner < track.pivots.size
+  claim is_sound(result, self, track, corner, place, ledge)
+
   Leeway {
     left: if @left is none { none } else { touch(track, corner, :left, place) },
     right: if @right is none { none } else { touch(track, corner, :right, ledge - place) },
   }
+}
+
+// Only a stop is ever touched, and always before an edge could land beyond it.
+pub spec fn is_sound(
+  leeway: Leeway,
+  stops: Stops,
+  track: Track,
+  corner: Int,
+  place: Int,
+  ledge: Int,
+) -> Bool {
+  0 <= corner < track.pivots.size
+    and (if stops.left is none {
+      leeway.left is none
+    } else {
+      is_in_time(leeway.left, track, corner, :left, place)
+    })
+    and (if stops.right is none {
+      leeway.right is none
+    } else {
+      is_in_time(leeway.right, track, corner, :right, ledge - place)
+    })
 }
 
 pub fn Leeway.toward(self, side: Way) -> Touch? {
@@ -49,17 +74,64 @@ pub fn Leeway.toward(self, side: Way) -> Touch? {
   }
 }
 
+// The body has turned as far as its touch on that side.
+pub spec fn is_against(pose: Pose, leeway: Leeway, side: Way) -> Bool {
+  match side {
+    :left => leeway.left is some(met) and pose.lean <= met.lean
+    :right => leeway.right is some(met) and pose.lean >= met.lean
+  }
+}
+
+// A body that meets a stop on its corner goes no further that way, by a turn or by a hand-over.
+pub spec fn stops_short(before: Pose, after: Pose, leeway: Leeway) -> Bool {
+  (if leeway.left is some(met) {
+    after.place > before.place
+      or (after.place == before.place and after.lean >= min(met.lean, before.lean))
+  })
+    and (if leeway.right is some(met) {
+      after.place < before.place
+        or (after.place == before.place and after.lean <= max(met.lean, before.lean))
+    })
+}
+
 // The touch on that side, if a body on this corner has turned as far as that.
 pub fn Leeway.reached(self, pose: Pose, side: Way) -> Touch? {
+  claim (result is not none) == is_against(pose, self, side)
+
   found = try @toward(side)
   is_there = if side == :left { pose.lean <= found.lean } else { pose.lean >= found.lean }
   if is_there { found } else { none }
+}
+
+// A touch is a lean that the corner has. If the edge on that side is too long to land short of the
+// wall, then there is one, and it comes before that landing.
+spec fn is_in_time(found: Touch?, track: Track, corner: Int, side: Way, gap: Int) -> Bool {
+  require 0 <= corner < track.pivots.size
+
+  sweep = track.pivots[corner].sweep
+  edge = if side == :right {
+    corner
+  } else if corner == 0 {
+    track.edges.size - 1
+  } else {
+    corner - 1
+  }
+
+  landed = if side == :right { sweep } else { 0.0 }
+  fits = track.edges[edge].length <= gap
+  match found {
+    some(met) => met.lean <= sweep and (fits or met.lean != landed)
+    none => fits
+  }
 }
 
 // Where a body meets the wall on that side, if it does while it stands on this corner, which is
 // `gap` nanometers from the wall. No point of it is below the ledge, so they all move the way that
 // it turns: it's clear of the wall at every lean before this one, and inside at every lean after.
 fn touch(track: Track, corner: Int, side: Way, gap: Int) -> Touch? {
+  require 0 <= corner < track.pivots.size
+  claim is_in_time(result, track, corner, side, gap)
+
   pivot = track.pivots[corner]
   (first, last, edge) = match side {
     :left => (pivot.sweep, 0.0, previous(corner, track.edges.size))
@@ -83,11 +155,21 @@ fn touch(track: Track, corner: Int, side: Way, gap: Int) -> Touch? {
 
   var clear = first, inside = last
   while (inside - clear).abs() > finest_angle {
-    middle = (clear + inside) / 2.0
+    invariant 0.0 <= clear <= pivot.sweep and 0.0 <= inside <= pivot.sweep
+    invariant if side == :left { inside < clear } else { clear < inside }
+
+    middle = halfway(clear, inside)
     if approach.leaned(middle).deepest(track) <= 0.0 { clear = middle } else { inside = middle }
   }
 
   Touch { lean: clear, height: approach.leaned(inside).top_height(track) }
+}
+
+fn halfway(from: F64, to: F64) -> F64 {
+  proved require 0.0 <= from <= pi and 0.0 <= to <= pi and (to - from).abs() > finest_angle
+  claim from < result < to or to < result < from
+
+  (from + to) / 2.0
 }
 
 // A body at a tilt, whose point `anchor` is `gap` millimeters short of the wall on that side.
