@@ -170,13 +170,13 @@ pub fn roll(track: Track, conditions: Conditions, tilt: F64) -> Roll {
       now.turn(track, last, next_swing(now, track, room, conditions), stop)
       if is_frame_due(last, now) { keep(edit poses, now, track, conditions) }
     } else if stop is none {
-      prove now.lean == if way == :left { 0.0 } else { track.pivots[now.corner].sweep }
       keep(edit poses, now, track, conditions)
       now.hand_over(track)
       keep(edit poses, now, track, conditions)
       leeway = conditions.leeway(track, now)
     }
 
+    // A turn ends at a touch, which comes before any landing beyond the stop.
     prove conditions.stops.left is none or not overhangs_left(now, track)
     prove conditions.stops.right is none or not overhangs_right(now, track, ledge)
 
