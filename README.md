@@ -17,6 +17,7 @@ Lengths are in millimeters, masses in grams and angles in degrees. In an outline
 
     # The ledge comes first, and then the shapes.
     slope 4
+    stop right
 
     shape Weighted toy
       toy 60 96
@@ -64,8 +65,20 @@ somewhere lower, or roll a whole turn. It's **firm** if the lift is at least 2% 
 Corners are rounded to a nanometer, so an exact tie, such as a hexagon on a slope of 30°, can fall
 differently on each edge.
 
-A roll ends when the shape rests on an edge, balances on a corner or reaches an end of the ledge, or
-when the time is up. Its energy is charted as the height that it could lift the shape.
+A roll ends when the shape rests on an edge, balances on a corner, leans on a stop or reaches an end
+that has none, or when the time is up. Its energy is charted as the height that it could lift the
+shape.
+
+A **stop** is a flat wall, square to the ledge and taller than any shape. A shape that hits one keeps
+its corner on the ledge, and turns back at the bounce times its rate of turning. It **leans** once
+its weight presses it there, and it can't turn back by a thousandth of a radian. A shape may start
+touching a stop, but not inside it. A roll's first hit has a line of its own, with the touching
+point's speed toward the wall and its height above the ledge:
+
+    From a tilt of 15°: leans on the right stop at 39.26° after 0.38 s, 20.6 mm to the right, having rocked 2 times.
+      First hits the right stop after 0.23 s, at 431 mm/s, 77.4 mm above the ledge.
+
+NOTES.md has the finer rules, and the ways in which a real shape would differ.
 
 ## What's proved, and what's tested
 
@@ -84,8 +97,9 @@ A roll is a list of poses. These are proved for every roll that's worked out:
   A hand-over adds none, and leaves the balance point at exactly the same height. The formula for
   that rise or fall is only tested.
 - **No energy thrown away.** With `drag 0`, a turn on a corner loses nothing, except that the top of
-  a swing is found to a trillionth of a radian. With any drag, a landing leaves just the share that
-  its edge keeps. That share, and what a drag costs, are only tested.
+  a swing is found to a trillionth of a radian, and that a stop takes what its bounce says. With any
+  drag, a landing leaves just the share that its edge keeps. That share, and what a drag costs, are
+  only tested.
 - **Resting places.** The edges that are found are exactly those that the balance point is vertically
   above, and a roll only ends at rest with such an edge flat on the ledge. The corners and the
   balance point are rounded to a nanometer for this, and the slope's sine and cosine to 12 places. A
@@ -93,7 +107,14 @@ A roll is a list of poses. These are proved for every roll that's worked out:
   if its lift is at least 2% of its height. Measuring the lift and the height is only tested.
 - **The ends of the ledge.** The contact corner is always on the ledge. A shape that reaches an end
   has an edge flat with a corner beyond that end. After any other outcome, an edge that's flat is
-  wholly on the ledge. A start is refused just if it would have a contact corner off the ledge.
+  wholly on the ledge. A start is refused just if it would have a contact corner off the ledge, or
+  is found to be inside a stop.
+- **Stops.** A shape never goes over an end that has a stop, and never turns or hands over beyond
+  the tilt at which it's found to touch one. A hit takes no time, keeps the corner, its place and the
+  tilt, and leaves the energy of motion times the square of the bounce, which is never more. A shape
+  that leans has turned as far as that touch, its weight turns it that way, and it isn't flat on a
+  resting place. Finding the touch, and the formula for which way the weight turns it, are only
+  tested. So is that a hit uses the scene's own bounce, unless the drag is 0.
 - **Time** never runs backward, and a shape is only still moving once the time is up.
 
 Checked as the program runs: a pose's position is worked out from its tilt, and the program stops if
@@ -103,9 +124,12 @@ Only tested:
 - The measurements that those proofs start from: the balance point, the inertia, the angle at each
   corner (so also that the angles add up to a whole turn), and the starting pose. Generated shapes
   are checked against the rules in the room's own coordinates.
-- The motion. Each turn and landing of a generated shape is compared with a finely stepped model, and
-  wheels and rocking blocks with textbook results. Under a heavy drag, a change of speed is only
-  checked to within a step or so.
+- That no part of a shape is inside a stop, and that one that leans touches it. Every corner of
+  generated shapes is checked in every pose, to two nanometers. So is which starts are refused.
+- The first hit's time, speed and height, and how soon a shape leans.
+- The motion. Each turn, landing and hit of a generated shape is compared with a finely stepped
+  model, and wheels and rocking blocks with textbook results. Under a heavy drag, a change of speed
+  is only checked to within a step or so.
 - That a roll ends, that a shape settles, and that it's only stopped once it can't rock visibly, or
   has its balance point above the corner that it stands on.
 - Where a pose puts each point of the shape, beyond its not being below the ledge. The distance in
@@ -115,5 +139,6 @@ Only tested:
 - Reading a scene (including finding an outline's corners and direction), and the report. Its table
   is read back, and a shape that's started from a tilt in it has to lie still.
 - The picture. test/picture.py plays the SVG, and checks at and between its frames that no shape
-  slips, sinks, floats or gets higher than it began, and that each trail ends at its point. It also
-  checks that each roll is the report's, with the same shape, start, end, distance, time and rocking.
+  slips, sinks, floats, enters or overtops a stop, or gets higher than it began, and that each trail
+  ends at its point. It also checks that each roll is the report's, with the same shape, start, end,
+  distance, time, rocking and first hit.
