@@ -1,7 +1,9 @@
 # Notes
 
 ## Open questions
-None.
+1. Should a hole be allowed to cut through the outline? The ticket on holes doesn't list that as a
+   mistake, so long as the center is inside. But it would leave a dent, and might drill away a corner
+   that the shape then rolled on. Rule 6 forbids that, so for now such a hole is refused.
 
 ## Rules that must always hold
 1. A shape never slips: the corner that it stands on stays put, and the next one lands exactly an
@@ -20,6 +22,7 @@ None.
 11. A hit never makes a shape slip, skip a corner or gain energy, and costs only what its bounce
     says.
 12. A shape that's said to lean is touching that stop, and its weight presses it there.
+13. A drilled shape balances, rests and rolls as the material that's left would, with its weights.
 
 ## Other rules
 - Each shape rolls alone on its own copy of the ledge, at one scale and by one clock, so shapes
@@ -76,8 +79,22 @@ None.
 - A start that's inside a stop, or beyond it, is a mistake in the scene. That's said before a start
   off either end, and the left stop is named if the shape is inside both.
 - The report gives only a roll's first hit, whichever stop it's on: the touching point's speed toward
-  the wall, and its height square to the ledge. If a whole edge touches, that's its top corner.
+  the wall, and its height square to the ledge. If a whole edge touches, that's its top corner. One
+  hit is enough, since a shape can't swing back past its start.
 - A shape that never turns by a thousandth of a radian has no hit in the report, and if it leans, it
   "stays leaning".
 - A traced point that's outside the outline isn't part of the shape, and passes through a stop.
 - A stop is drawn as tall as the shape could stand, whether or not it stands so in that roll.
+
+### Holes
+- A hole is a true circle, and takes away its area's share of `mass`, which is the mass before
+  drilling. Weights keep their full mass.
+- A weight, a traced point or the balance point may be in a hole, and is still seen in the picture.
+- A hole may touch the outline or another hole, and that's judged exactly. A shape rolls as one
+  piece even if it's only joined at such points.
+- A hole has to fit the polygon that stands for a curve, so `wheel 70` has no room for `hole 70`.
+- A shape's holes are checked for a bad diameter or a center outside the outline, then for an
+  overlap, and then for cutting through the outline. The message names the first line with that
+  mistake, which for an overlap is the first hole that overlaps an earlier one.
+- The report counts holes as it does resting places, as in "1,200 holes".
+- The picture's dashed starting position shows the outline alone, without holes.
