@@ -2,7 +2,8 @@
 import vectors { vec2 }
 import ./body { Body, Weight }
 import ./forms
-import ./geometry { Point }
+import ./geometry { Point, to_nanometers }
+import ./hole { Hole }
 import ./outline { Outline }
 import ./slope { Degrees, Slope }
 import ./track { Track }
@@ -10,6 +11,10 @@ import ./track { Track }
 pub fn at(x: F64, y: F64) -> Point { Point.nearest(vec2(x, y)) }
 
 pub fn points(pairs: [(F64, F64)]) -> List<Point> { pairs.map(((x, y)) => at(x, y)) }
+
+pub fn drilled(diameter: F64, x: F64, y: F64) -> Hole {
+  Hole { diameter: to_nanometers(diameter), center: at(x, y) }
+}
 
 // A rectangle whose first edge is its bottom, and whose first corner is at 0,0.
 pub fn block(width: F64, height: F64) -> Outline {
