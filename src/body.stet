@@ -1,6 +1,8 @@
-// A shape as a rigid body: a plate of even thickness, with weights hidden in it.
+// A shape as a rigid body: a plate of even thickness, with holes drilled and weights hidden in it.
+import math { pi }
 import vectors { vec2 }
-import ./geometry { Point, Vector, leftward, to_nanometers }
+import ./geometry { Point, Vector, leftward, to_mm, to_nanometers }
+import ./hole { Hole }
 import ./outline { Outline }
 
 pub type Grams = F64 where it > 0.0
@@ -9,20 +11,27 @@ pub data Weight { grams: Grams, at: Point }
 pub type Body {
   pub readonly outline: Outline,
   pub readonly weights: List<Weight>,
+  pub readonly holes: List<Hole>,
   pub readonly balance_point: Point,
   // The moment of inertia about the balance point, divided by the mass, in square millimeters.
   pub readonly spread: F64,
 }
 
 // A part of the body. Its center is measured from the outline's first corner, and its spread is
-// about its own center.
+// about its own center. A hole is a part whose mass is negative.
 data Part { grams: F64, center: Vector, spread: F64 }
 
-pub fn Body.new(take outline: Outline, plate_grams: Grams, take weights: List<Weight>) -> Body {
+// `plate_grams` is the plate's mass before it's drilled.
+pub fn Body.new(
+  take outline: Outline,
+  plate_grams: Grams,
+  take weights: List<Weight>,
+  take holes: List<Hole> = [],
+) -> Body {
   require weights.all(weight => outline.contains(weight.at))
 
   origin = outline.corners[0]
-  var parts = triangles(outline, plate_grams)
+  var parts = plate(outline, holes, plate_grams)
   for weight in weights {
     parts.push(Part { grams: weight.grams, center: origin.toward(weight.at), spread: 0.0 })
   }
@@ -33,24 +42,32 @@ pub fn Body.new(take outline: Outline, plate_grams: Grams, take weights: List<We
     y: origin.y + to_nanometers(whole.center.y),
   }
 
-  Body { outline, weights, balance_point, spread: whole.spread }
+  Body { outline, weights, holes, balance_point, spread: whole.spread }
 }
 
-// Cuts the plate into a fan of triangles around its first corner.
-fn triangles(outline: Outline, plate_grams: Grams) -> List<Part> {
+// Cuts the plate into a fan of triangles around its first corner, less a disk for each hole.
+fn plate(outline: Outline, holes: [Hole], plate_grams: Grams) -> List<Part> {
   origin = outline.corners[0]
   var parts = List<Part>()
   for edge in 1..outline.size() - 1 {
     (from, to) = outline.edge(edge)
     (a, b) = (origin.toward(from), origin.toward(to))
     parts.push(Part {
-      grams: F64(leftward(origin, from, to)),  // In proportion to its area, for now.
+      grams: F64(leftward(origin, from, to)),  // Twice its area in square nanometers, for now.
       center: (a + b) / 3.0,
       spread: (a.length_squared() + b.length_squared() + (b - a).length_squared()) / 36.0,
     })
   }
 
   density = plate_grams / parts.sum(part => part.grams)
+  for hole in holes {
+    parts.push(Part {
+      grams: -pi / 2.0 * F64(hole.diameter).powi(2),
+      center: origin.toward(hole.center),
+      spread: to_mm(hole.diameter).powi(2) / 8.0,
+    })
+  }
+
   for edit part in parts { part.grams *= density }
   parts
 }

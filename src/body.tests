@@ -1,5 +1,6 @@
+import ./forms
 import ./generated { Sample }
-import ./samples { at, block, points }
+import ./samples { at, block, drilled, points }
 
 test "a plain block balances at its middle" {
   body = Body(block(60.0, 20.0), 100.0, [])
@@ -61,4 +62,43 @@ test "a generated body's balance point and spread agree with sums along its edge
   spread = (inertia * 100.0 / area + spot.dot(spot) * grams) / (100.0 + grams) - center.dot(center)
   expect (body.balance_point.mm() - center).length() < 1e-6
   expect body.spread.is_near(spread, 1e-6)
+}
+
+test "a hole pushes the balance point away, and a weight in it keeps its full mass" {
+  holes = [drilled(20.0, 10.0, 10.0)]
+  taken = 100.0 * pi  // The plate has a gram to the square millimeter.
+  expect Body(block(60.0, 20.0), 1200.0, [], holes).balance_point
+    == at(30.0 + 20.0 * taken / (1200.0 - taken), 10.0)
+
+  // The plug has the mass that was taken, but it's all at the center.
+  plugged = Body(block(60.0, 20.0), 1200.0, [Weight { grams: taken, at: at(10.0, 10.0) }], holes)
+  expect plugged.balance_point == at(30.0, 10.0)
+  expect plugged.spread.is_near(4000.0 / 12.0 - taken * 50.0 / 1200.0, 1e-9)
+}
+
+test "a ring balances in its hole, and has the textbook spread" {
+  bore = each(1.0, 50.0, 69.9)
+  ring = Body(Outline(forms.wheel(70.0, 2000)), 100.0, [], [drilled(bore, 0.0, 0.0)])
+  expect ring.balance_point == at(0.0, 0.0)
+  expect ring.spread.is_near((70.0 * 70.0 + bore * bore) / 8.0, 0.002)
+}
+
+test "a drilled plate agrees with a count of the small squares that are left" {
+  outline = Outline(points([(0.0, 0.0), (40.0, 4.0), (34.0, 20.0), (12.0, 30.0), (2.0, 18.0)]))
+  holes = [drilled(18.0, 13.0, 15.0), drilled(10.0, 29.0, 10.0)]
+  var squares = List<Vector>()
+  for column in 0..400 {
+    for row in 0..300 {
+      middle = vec2(F64(column) + 0.5, F64(row) + 0.5) / 10.0
+      is_drilled =
+        holes.any(hole => 2.0 * (middle - hole.center.mm()).length() < to_mm(hole.diameter))
+      if outline.contains(Point.nearest(middle)) and not is_drilled { squares.push(middle) }
+    }
+  }
+
+  count = F64(squares.size)
+  mean = vec2(squares.sum(square => square.x), squares.sum(square => square.y)) / count
+  body = Body(outline, 7.0, [], holes)
+  expect (body.balance_point.mm() - mean).length() < 0.02
+  expect body.spread.is_near(squares.sum(square => (square - mean).length_squared()) / count, 0.3)
 }
