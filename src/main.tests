@@ -8,6 +8,9 @@ const too_bouncy = "stop right 1.5\n\nshape Wheel\n  wheel 70\n"
 const too_close =
   "ledge 200\nstart 25\nstop left\n\nshape Domino\n  outline 0,0 20,0 20,100 0,100\n  tilt -20\n"
 
+const overlapping =
+  "shape Plate\n  outline 0,0 80,0 80,50 0,50\n  hole 20 at 20,15\n  hole 30.01 at 40,30\n"
+
 // Uses every keyword, so that a thorough run has them all to damage.
 const everything = """
   # A comment.
@@ -25,6 +28,8 @@ const everything = """
     outline 0,40
     mass 40
     weight 120 at 20,10
+    hole 12 at 20,10
+    hole 6 at 40,8
     tilt 10 -60
     trace 0,40
   shape Wheel
@@ -43,6 +48,9 @@ fn with_tool(steps: fn()) {
     ("all", everything),
     ("bouncy", too_bouncy),
     ("close", too_close),
+    ("overlapping", overlapping),
+    ("astray", "shape Wheel\n  wheel 70\n  hole 10 at 60,0\n"),
+    ("undrilled", "shape Wheel\n  wheel 70\n  hole 0 at 10,0\n"),
   ]
   scenarios.run(main, autostart: false, files: files.map(x => (x.0, x.1.bytes)), steps)
 }
@@ -88,6 +96,16 @@ test "a mistake about a stop is a mistake in the scene" with scenarios {
       == refusal(1, "bouncy:1: a bounce has to be a number from 0 to 1")
     expect run_command("close out.svg")
       == refusal(1, "close:5: at a tilt of -20°, Domino would start inside the left stop")
+  })
+}
+
+test "a mistake about a hole is a mistake in the scene" with scenarios {
+  with_tool(() => {
+    expect run_command("overlapping out.svg")
+      == refusal(1, "overlapping:4: the hole overlaps the one at 20,15")
+    expect run_command("astray out.svg") == refusal(1, "astray:3: 60,0 is outside the outline")
+    expect run_command("undrilled out.svg")
+      == refusal(1, "undrilled:3: `0` has to be at least 0.000001")
   })
 }
 

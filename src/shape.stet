@@ -1,8 +1,10 @@
 // Reads one shape of a scene file.
 import ./body { Body, Weight }
 import ./forms { CornerCount }
-import ./geometry { Point }
+import ./geometry { Point, to_nanometers }
+import ./hole { Hole }
 import ./outline { Flaw, Outline }
+import ./overlaps
 import ./words { Line, refuse_repeats }
 
 const default_grams = 100.0
@@ -19,7 +21,7 @@ pub data Shape {
 // `heading` is the line that names the shape, and `lines` are those below it.
 pub fn read(heading: Line, lines: [Line]) -> Shape {
   name = heading.some_values("NAME").join(" ")
-  refuse_repeats(lines, ["outline", "weight", "tilt", "trace"])
+  refuse_repeats(lines, ["outline", "weight", "hole", "tilt", "trace"])
   var drawing = List<Line>(), grams = default_grams
   var tilts = List<F64>(), traces = List<Point>()
   for line in lines {
@@ -28,9 +30,9 @@ pub fn read(heading: Line, lines: [Line]) -> Shape {
       "mass" => grams = line.to_positive(line.only_value("GRAMS"))
       "tilt" => tilts += line.some_values("DEGREES ...").map(word => line.to_number(word))
       "trace" => traces += line.to_points()
-      "weight" => {}  // These are read once the outline is known.
+      "weight" | "hole" => {}  // These are read once the outline is known.
       else => fail line.mistake(
-        "a shape has no `{line.keyword}`, only outline, wheel, egg, toy, mass, weight, tilt and trace"
+        "a shape has no `{line.keyword}`, only outline, wheel, egg, toy, mass, weight, hole, tilt and trace"
       )
     }
   }
@@ -41,7 +43,8 @@ pub fn read(heading: Line, lines: [Line]) -> Shape {
 
   outline = read_outline(drawing)
   weights = lines.filter(line => line.keyword == "weight").map(line => read_weight(line, outline))
-  body = Body(outline, grams, weights)
+  holes = read_holes(lines.filter(line => line.keyword == "hole"), outline)
+  body = Body(outline, grams, weights, holes)
   if tilts.is_empty() { tilts.push(0.0) }
   if traces.is_empty() { traces.push(farthest_corner(body)) }
   Shape { line: heading.number, name, body, tilts, traces }
@@ -97,9 +100,36 @@ fn read_corners(line: Line, position: Int) -> CornerCount {
 
 fn read_weight(line: Line, outline: Outline) -> Weight {
   [grams, "at", point] = line.values else fail line.expected("GRAMS at X,Y")
-  weight = Weight { grams: line.to_positive(grams), at: line.to_point(point) }
-  if not outline.contains(weight.at) { fail line.mistake("{weight.at} is outside the outline") }
-  weight
+  Weight { grams: line.to_positive(grams), at: read_inner_point(line, point, outline) }
+}
+
+fn read_holes(lines: [Line], outline: Outline) -> List<Hole> {
+  holes = lines.map(line => read_hole(line, outline))
+  if overlaps.find(holes) is some(later) {
+    earlier = holes[..later].first_where(hole => hole.overlaps(holes[later]))
+      else panic("it overlaps an earlier hole")
+    fail lines[later].mistake("the hole overlaps the one at {earlier.center}")
+  }
+
+  if holes.find_where(hole => not hole.fits(outline)) is some(index) {
+    fail lines[index].mistake("the hole cuts through the outline, which would leave a dent")
+  }
+
+  holes
+}
+
+fn read_hole(line: Line, outline: Outline) -> Hole {
+  [diameter, "at", point] = line.values else fail line.expected("DIAMETER at X,Y")
+  Hole {
+    diameter: to_nanometers(line.to_positive(diameter)),
+    center: read_inner_point(line, point, outline),
+  }
+}
+
+fn read_inner_point(line: Line, word: Str, outline: Outline) -> Point {
+  point = line.to_point(word)
+  if not outline.contains(point) { fail line.mistake("{point} is outside the outline") }
+  point
 }
 
 fn farthest_corner(body: Body) -> Point {

@@ -1,4 +1,4 @@
-import ./samples { at, block }
+import ./samples { at, block, drilled }
 import ./words { Mistake, read_lines }
 
 fn parse(text: Str) -> Shape {
@@ -66,4 +66,31 @@ test "a mistake in a number or a weight is named with its line" {
   expect mistake("wheel 8\ntilt NaN") == "3: `NaN` isn't a number"
   expect mistake("wheel 8\ntilt 1e7") == "3: `1e7` is outside -1000000 to 1000000"
   expect mistake("wheel 8\ncolor red").starts_with("3: a shape has no `color`")
+}
+
+test "holes may be anywhere among a shape's lines, and any kind of shape may have them" {
+  form = each("wheel 60", "egg 60 80", "toy 60 96", "outline -30,-30 30,-30 0,60")
+  shape = parse("shape Thing\nhole 10 at 0,5\n{form}\nweight 5 at 0,5\nhole 2.5 at 0,-1.25")
+  expect shape.body.holes == [drilled(10.0, 0.0, 5.0), drilled(2.5, 0.0, -1.25)]
+}
+
+test "a mistake in a hole is named with its line" {
+  word = each("0", "-3", "0.0000004")
+  expect mistake("wheel 8\nhole {word} at 0,0") == "3: `{word}` has to be at least 0.000001"
+  expect mistake("wheel 8\nhole 2 0,0") == "3: expected `hole DIAMETER at X,Y`"
+  expect mistake("hole 1 at 4,4\nwheel 8") == "2: 4,4 is outside the outline"
+  expect mistake("hole 1 at -2,0\nhole 2 at 1,0\nwheel 8\nhole 1 at 1.5,0\nhole 1 at -2,0")
+    == "5: the hole overlaps the one at 1,0"
+}
+
+test "a hole may touch the outline, but one that cuts through it would leave a dent" {
+  square = "outline 0,0 40,0 40,40 0,40"
+  expect mistake("{square}\nhole 40 at 20,20") == "none"
+  hole = each("10 at 20,4.999999", "10 at 20,0", "10 at 40,40", "40.000001 at 20,20", "99 at 20,20")
+  expect mistake("{square}\nhole {hole}")
+    == "3: the hole cuts through the outline, which would leave a dent"
+}
+
+test "a hole that also cuts through the outline is still said to overlap" {
+  expect mistake("wheel 8\nhole 2 at 0,0\nhole 6 at 3,0") == "4: the hole overlaps the one at 0,0"
 }
