@@ -37,8 +37,14 @@ fn ledge(exhibit: Exhibit) -> Text {
 
 fn details(study: Study) -> List<Text> {
   body = study.track.body
+  holes = if body.holes.is_empty() {
+    ""
+  } else {
+    " and {body.holes.size.with_noun("hole", "holes")}"
+  }
+
   var lines: List<Text> = [
-    "{body.outline.size()} corners, with the balance point at {point(body.balance_point)}.",
+    "{body.outline.size()} corners{holes}, with the balance point at {point(body.balance_point)}.",
     "{count_rests(study)}{if study.rests.is_empty() { "." } else { ":" }}",
   ]
 
