@@ -57,9 +57,19 @@ test "a generated body's balance point and spread agree with sums along its edge
     inertia += (a.dot(a) + a.dot(b) + b.dot(b)) * cross / 12.0
   }
 
+  density = 100.0 / area
+  for hole in body.holes {
+    (radius, middle) = (to_mm(hole.diameter) / 2.0, hole.center.mm())
+    covered = pi * radius * radius
+    area -= covered
+    moment -= middle * covered
+    inertia -= (radius * radius / 2.0 + middle.dot(middle)) * covered
+  }
+
   (grams, spot) = (body.weights[0].grams, body.weights[0].at.mm())
-  center = (moment * 100.0 / area + spot * grams) / (100.0 + grams)
-  spread = (inertia * 100.0 / area + spot.dot(spot) * grams) / (100.0 + grams) - center.dot(center)
+  total = area * density + grams
+  center = (moment * density + spot * grams) / total
+  spread = (inertia * density + spot.dot(spot) * grams) / total - center.dot(center)
   expect (body.balance_point.mm() - center).length() < 1e-6
   expect body.spread.is_near(spread, 1e-6)
 }

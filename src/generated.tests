@@ -3,10 +3,11 @@
 import vectors { vec2 }
 import ./body { Body, Weight }
 import ./geometry { Point, Vector, to_mm }
+import ./hole { Hole }
 import ./outline { Outline }
 import ./pose { Pose, Way }
 import ./rolling { Conditions }
-import ./samples { at }
+import ./samples { at, drilled }
 import ./slope { Slope }
 import ./stops { Stops }
 import ./track { Track }
@@ -23,7 +24,10 @@ pub table Drag | rate: F64 {
   heavy        | 1000.0
 }
 
-// Corners on an ellipse, with a weight part of the way to the first of them.
+// A hole that's part of the way to a corner, and takes a share of the room that there is for it.
+pub data Drill { corner: u8, offset: Percent, share: Percent }
+
+// Corners on an ellipse, with any holes, and a weight part of the way to the first corner.
 pub data Sample {
   bearings: (Bearing, Bearing, Bearing),
   more_bearings: List<Bearing>,
@@ -32,6 +36,7 @@ pub data Sample {
   weight: u16,
   offset: Percent,
   slope: Incline,
+  drills: List<Drill>,
 }
 
 pub fn Sample.track(self) -> Track {
@@ -48,7 +53,31 @@ pub fn Sample.track(self) -> Track {
   middle = Body(outline, 1.0, []).balance_point.mm()
   spot = Point.nearest(middle.mix(corners[0].mm(), F64(@offset) / 101.0))
   weight = Weight { grams: F64(@weight) + 0.001, at: spot }
-  Track(Body(outline, 100.0, [weight]), Slope(F64(@slope)))
+  Track(Body(outline, 100.0, [weight], @holes(outline, middle)), Slope(F64(@slope)))
+}
+
+fn Sample.holes(self, outline: Outline, middle: Vector) -> List<Hole> {
+  var holes = List<Hole>()
+  for drill in @drills {
+    corner = outline.corners[Int(drill.corner) % outline.size()]
+    center = middle.mix(corner.mm(), F64(drill.offset) / 101.0)
+    diameter = 2.0 * room_at(center, outline, holes) * F64(drill.share) / 100.1
+    if diameter > 0.01 { holes.push(drilled(diameter, center.x, center.y)) }
+  }
+
+  holes
+}
+
+// How far the point is from the nearest edge or hole. It's negative inside a hole.
+fn room_at(point: Vector, outline: Outline, holes: [Hole]) -> F64 {
+  var gaps = holes.map(hole => (point - hole.center.mm()).length() - to_mm(hole.diameter) / 2.0)
+  for edge in 0..outline.size() {
+    (from, to) = outline.edge(edge)
+    (along, arm) = (from.toward(to), point - from.mm())
+    gaps.push((along.x * arm.y - along.y * arm.x) / along.length())
+  }
+
+  gaps.min() else panic("an outline has edges")
 }
 
 pub fn clockwise(vector: Vector, angle: F64) -> Vector {

@@ -2,7 +2,7 @@
 // only one side: at one end of the ledge, or while rolling one way.
 import ./exhibit { Exhibit, Study }
 import ./generated { Drag, Pen, Percent, Sample, Tilt, on_ledge }
-import ./geometry { Point }
+import ./geometry { Point, to_mm }
 import ./pose { Way }
 import ./rolling { Outcome }
 import ./samples { block, plain }
@@ -27,6 +27,7 @@ fn Setup.study(self, sign: Int) -> Study? {
   body = @track.body
   corners = body.outline.corners.map(corner => "{flipped(corner, sign)}")
   weights = body.weights.map(weight => "weight {weight.grams} at {flipped(weight.at, sign)}")
+  holes = body.holes.map(hole => "hole {to_mm(hole.diameter)} at {flipped(hole.center, sign)}")
   walls = Way.all.filter_map(side => {
     "stop {(if sign < 0 { side.opposite() } else { side }).name} {try @stops.bounce(side)}"
   })
@@ -41,6 +42,7 @@ fn Setup.study(self, sign: Int) -> Study? {
     shape Sample
     outline {corners.join(" ")}
     {weights.join("\n")}
+    {holes.join("\n")}
     tilt {sign * @tilt}
     """
 

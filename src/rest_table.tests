@@ -1,6 +1,7 @@
 // Reads the table of resting places back as a user would, and holds the program to what it says.
 import ./exhibit { Exhibit, Study }
 import ./generated { Incline, Millimeters, Sample }
+import ./geometry { to_mm }
 import ./report
 import ./scene
 
@@ -38,7 +39,8 @@ fn scene_of(sample: Sample) -> Text {
   body = sample.track().body
   corners = body.outline.corners.map(corner => "{corner}")
   weights = body.weights.map(weight => "weight {weight.grams} at {weight.at}")
-  "{ledge_of(sample.slope)}outline {corners.join(" ")}\n{weights.join("\n")}"
+  holes = body.holes.map(hole => "hole {to_mm(hole.diameter)} at {hole.center}")
+  "{ledge_of(sample.slope)}outline {corners.join(" ")}\n{(weights + holes).join("\n")}"
 }
 
 fn check_table(text: Str) {

@@ -3,7 +3,7 @@ import ./body { Body, Weight }
 import ./forms
 import ./geometry { to_mm }
 import ./outline { Outline }
-import ./samples { at, block, plain, points, weighted_toy }
+import ./samples { at, block, drilled, plain, points, weighted_toy }
 import ./slope { Slope }
 
 const usual = Conditions { ledge: 1000.0, start: 300.0, drag: 0.5, seconds: 30.0 }
@@ -55,6 +55,16 @@ test "a smooth wheel speeds up at two thirds of g sin(slope), down to the lower 
   distance = to_mm(rolled.last().place - rolled.first().place).abs()
   expected = (2.0 * distance / (2.0 / 3.0 * 9810.0 * 5.0.to_radians().sin())).sqrt()
   expect (rolled.last().time / expected).is_near(1.0, 0.005)
+}
+
+test "a ring is slower downhill than a solid wheel, by as much as the textbook says" {
+  (wheel, bore) = (Outline(forms.wheel(400.0, 2000)), each(100.0, 300.0, 399.0))
+  ring = Track(Body(wheel, 100.0, [], [drilled(bore, 0.0, 0.0)]), Slope(5.0))
+  seconds = [ring, plain(wheel, 5.0)].map(track => roll(track, no_drag, 0.0).last().time)
+  expect seconds[0] > seconds[1]
+
+  // About the bottom, a ring's inertia is (3R² + r²) / 2, and the time goes as its square root.
+  expect (seconds[0] / seconds[1]).is_near((1.0 + (bore / 400.0).powi(2) / 3.0).sqrt(), 0.001)
 }
 
 test "drag holds a wheel to the speed at which it matches the pull" {
