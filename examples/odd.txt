@@ -20,3 +20,10 @@ shape Wheel that climbs
   weight 200 at 0,28
   tilt -50
   trace 0,28 0,-35
+
+shape Drilled wheel
+  wheel 70
+  hole 36 at 0,14
+  hole 12 at -18,-14
+  tilt 30
+  trace 0,14

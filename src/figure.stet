@@ -3,8 +3,9 @@ import markup
 import vectors { vec2 }
 import ./body { Body }
 import ./exhibit { Study }
-import ./geometry { Point, Vector }
-import ./svg { pairs, pixels }
+import ./geometry { Point, Vector, to_mm }
+import ./hole { Hole }
+import ./svg { pair, pairs, pixels }
 
 // `scale` is in pixels to the millimeter.
 pub fn spot(body: Body, point: Point, scale: F64) -> Vector {
@@ -43,8 +44,33 @@ fn pens(study: Study, scale: F64) -> List<Html> {
   })
 }
 
+fn hole_radius(hole: Hole, scale: F64) -> F64 { (to_mm(hole.diameter) * scale / 2.0).round_to(2) }
+
+// The holes are cut out and not painted over, so that a trail shows through them.
+fn plate(body: Body, scale: F64) -> Html {
+  if body.holes.is_empty() { return outline("body", body, scale) }
+  corners = body.outline.corners.map(corner => spot(body, corner, scale))
+  circles = body.holes.map(hole => {
+    radius = hole_radius(hole, scale)
+    half = "a{pixels(radius)} {pixels(radius)} 0 0 0"
+    left = spot(body, hole.center, scale) - vec2(radius, 0.0)
+    "M{pair(left)}{half} {pixels(2.0 * radius)} 0{half} {pixels(-2.0 * radius)} 0Z"
+  })
+
+  "<path class='body' fill-rule='evenodd' d='M{pairs(corners)}Z{circles.join("")}'/>\n"
+}
+
+// This goes over the marks, which could hide a small hole. It's thin enough not to hide them in
+// turn. Its color isn't in the style sheet, which a picture without holes has too.
+fn rim(body: Body, hole: Hole, scale: F64) -> Html {
+  (center, radius) = (spot(body, hole.center, scale), hole_radius(hole, scale))
+  (x, y, width) = (pixels(center.x), pixels(center.y), pixels(min(radius / 4.0, 1.0)))
+  "<circle class='rim' cx='{x}' cy='{y}' r='{pixels(radius)}' fill='none' stroke='#b89b6e' stroke-width='{width}'/>\n"
+}
+
 pub fn draw(study: Study, scale: F64) -> Html {
   body = study.track.body
   weights = body.weights.map(weight => dot("weight", spot(body, weight.at, scale), 6.0))
-  "{outline("body", body, scale)}{weights}{pens(study, scale)}{balance_mark()}"
+  rims = body.holes.map(hole => rim(body, hole, scale))
+  "{plate(body, scale)}{weights}{pens(study, scale)}{balance_mark()}{rims}"
 }

@@ -38,7 +38,15 @@ shape Wedge
 shape Square
   wheel 60 4
   tilt 45
+shape Drilled
+  wheel 70 9
+  hole 30 at -8,12
+  hole 3 at 15,-10
+  weight 5 at 15,-10
+  trace -10,15
+  tilt 50
 """
+HOLES = {"Drilled": [(30, -8, 12), (3, 15, -10)]}
 
 
 def numbers(text):
@@ -50,6 +58,24 @@ def points(element):
     return list(zip(flat[::2], flat[1::2]))
 
 
+def plate(group):
+    """The corners of the body in a group, and the center and radius of each hole cut from it."""
+    element = group.find("*[@class='body']")
+    if element.tag == SVG + "polygon":
+        return points(element), []
+    assert element.get("fill-rule") == "evenodd"
+    outline, *circles = re.findall(r"M(.*?)Z", element.get("d"))
+    holes = []
+    for circle in circles:
+        (left, y), there, back = map(numbers, circle.split("a"))
+        radius = there[0]
+        assert there == [radius, radius, 0, 0, 0, 2 * radius, 0]
+        assert back == [radius, radius, 0, 0, 0, -2 * radius, 0]
+        holes.append((left + radius, y, radius))
+    flat = numbers(outline)
+    return list(zip(flat[::2], flat[1::2])), holes
+
+
 def turned(degrees, shape):
     cos, sin = math.cos(math.radians(degrees)), math.sin(math.radians(degrees))
     return [(x * cos - y * sin, x * sin + y * cos) for x, y in shape]
@@ -58,6 +84,10 @@ def turned(degrees, shape):
 def transforms(element):
     """The numbers of each step in a transform attribute."""
     return [numbers(step) for step in re.findall(r"\((.*?)\)", element.get("transform"))]
+
+
+def span(corners):
+    return max(math.dist(corners[0], corner) for corner in corners)
 
 
 def same_tilt(a, b):
@@ -92,8 +122,9 @@ class Animation:
 class Stage:
     """The ledge's top is the x axis, and y points down into it."""
 
-    def __init__(self, lane, ledge):
+    def __init__(self, card, lane, ledge):
         self.ledge = ledge
+        self.portrait = card.find(f"{SVG}g/{SVG}g/*[@class='body']/..")
         self.texts = [text.text for text in lane.iter(SVG + "text")]
         element = lane.find(f"{SVG}g/{SVG}g[@class='stage']")
         self.slope = transforms(element)[1][0]
@@ -105,7 +136,8 @@ class Stage:
         self.animations = [Animation(group.find(SVG + "animateTransform")) for group in groups]
         self.stills = [transforms(group)[0] for group in groups]
         self.turning = next(each for each in self.animations if each.kind == "rotate")
-        self.corners = points(groups[-1].find(SVG + "polygon[@class='body']"))
+        self.figure = groups[-1]
+        self.corners = plate(self.figure)[0]
         circles = groups[-1].findall(SVG + "circle")
         pens = [circle for circle in circles if circle.get("class").startswith("pen")]
         self.pens = [(0, 0)] + [(float(pen.get("cx")), float(pen.get("cy"))) for pen in pens]
@@ -199,11 +231,32 @@ class Told:
 
 def check_shape(stage, told):
     """The body has the report's corners, around the report's balance point."""
-    count, x, y = re.search(r"(\d+) corners, .* at (\S+),(\S+)\.", told.shape).groups()
+    count, x, y = re.search(r"(\d+) corners\b.* at (\S+),(\S+)\.", told.shape).groups()
     assert len(stage.corners) == int(count)
     for edge, from_x, from_y in re.findall(r"^    (\d+)\S* +(\S+),(\S+)", told.shape, re.M):
         corner = (float(from_x) - float(x), float(y) - float(from_y))
         assert math.dist([mm * stage.scale for mm in corner], stage.corners[int(edge) - 1]) < SLACK
+
+
+def check_holes(stage, told):
+    """The body and its portrait have the scene's holes, under the marks, with their rims on top."""
+    holes = HOLES.get(told.shape.splitlines()[0], [])
+    balance_x, balance_y = map(float, re.search(r"point at (\S+),(\S+)\.", told.shape).groups())
+    for figure in (stage.figure, stage.portrait):
+        corners, cut = plate(figure)
+        scale = stage.scale * span(corners) / span(stage.corners)
+        circles = figure.findall(SVG + "circle[@class='rim']")
+        rims = [[float(circle.get(name)) for name in ("cx", "cy", "r")] for circle in circles]
+        assert len(cut) == len(rims) == len(holes)
+        assert all(circle.get("fill") == "none" for circle in circles)
+        for (diameter, x, y), *drawn in zip(holes, cut, rims):
+            true = [mm * scale for mm in (x - balance_x, balance_y - y, diameter / 2)]
+            assert all(math.dist(each, true) < SLACK for each in drawn), f"{drawn} isn't {true}"
+
+        layers = {"body": 0, "weight": 1, "pen": 1, "balance": 1, "quarters": 1, "rim": 2}
+        classes = [each.get("class", "none").split()[0] for each in figure]
+        order = [layers[name] for name in classes if name in layers]
+        assert order == sorted(order)
 
 
 def check_start(stage, told):
@@ -297,12 +350,15 @@ def run(ledge, slope, seconds):
     picture = ET.parse("out.svg")
     durations = {each.get("dur") for each in picture.iterfind(".//*[@dur]")}
     assert len(durations) == 1, "the animations don't share a clock"
-    lanes = picture.iterfind(f".//{SVG}text[@class='outcome']/..")
-    stages = [Stage(lane, ledge) for lane in lanes]
+    stages = [
+        Stage(card, lane, ledge)
+        for card in picture.iterfind(f".//{SVG}rect[@class='card']/..")
+        for lane in card.iterfind(f".//{SVG}text[@class='outcome']/..")
+    ]
     shapes = report.split("\n\n")
     pattern = r"(  From .*)(?:\n    (First .*))?"
     tolds = [Told(shape, *lines) for shape in shapes for lines in re.findall(pattern, shape)]
-    assert len(stages) == len(tolds) == 8
+    assert len(stages) == len(tolds) == 9
     return stages, tolds
 
 
@@ -315,6 +371,7 @@ for ledge, slope in itertools.product((OPEN, WALLED, HALF_WALLED), (0, 3, 25, -2
         check_stops(stage)
         check_trails(stage)
         check_shape(stage, told)
+        check_holes(stage, told)
         check_start(stage, told)
         check_end(stage, told)
         check_hit(stage, told)

@@ -17,6 +17,7 @@ expect_text 'From a tilt of 110°: rests on edge 3'
 # The weighted wheel ends up uphill of where it began.
 "$PROGRAM" "$examples/odd.txt" odd.svg > out
 expect_text '59.8 mm to the left'
+expect_text '72 corners and 2 holes'
 
 # Far more corners than a drawing needs, each of which touches the ledge.
 printf 'slope 20\nshape Wheel\nwheel 1000 20000\n' > large.txt
