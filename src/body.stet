@@ -2,8 +2,9 @@
 import math { pi }
 import vectors { vec2 }
 import ./geometry { Point, Vector, leftward, to_mm, to_nanometers }
-import ./hole { Hole }
+import ./hole { Hole, is_within }
 import ./outline { Outline }
+import ./overlaps { are_all_apart }
 
 pub type Grams = F64 where it > 0.0
 pub data Weight { grams: Grams, at: Point }
@@ -29,6 +30,10 @@ pub fn Body.new(
   take holes: List<Hole> = [],
 ) -> Body {
   require weights.all(weight => outline.contains(weight.at))
+
+  // Taking a whole disk away for each hole is only right if all of it was there.
+  proved require every hole in holes { is_within(hole, outline.corners) }
+  proved require are_all_apart(holes, holes.size)
 
   origin = outline.corners[0]
   var parts = plate(outline, holes, plate_grams)

@@ -15,6 +15,8 @@ pub spec fn covers(hole: Hole, point: Point) -> Bool {
 
 // The centers are at least the two radii apart, so the holes may touch.
 pub spec fn are_apart(a: Hole, b: Hole) -> Bool {
+  opaque
+
   4 * square_between(a.center, b.center) >= (a.diameter + b.diameter) * (a.diameter + b.diameter)
 }
 
@@ -75,6 +77,15 @@ fn Hole.clears(self, from: Point, to: Point) -> Bool {
   wide = Integer.from_i128(room)
   needed = Integer.from_i128(forward(from, to, to)).mul_int(@diameter).mul_int(@diameter)
   wide.mul(wide).compare(needed) >= 0
+}
+
+// Holes that overlap are nearer, both across and up, than any width that's more than theirs.
+pub proof fn overlap_is_near(a: Hole, b: Hole, width: Int) {
+  require not are_apart(a, b), a.diameter < width, b.diameter < width
+  claim -width < b.center.x - a.center.x < width and -width < b.center.y - a.center.y < width
+
+  root_is_less((b.center.x - a.center.x).abs(), width)
+  root_is_less((b.center.y - a.center.y).abs(), width)
 }
 
 // No material is taken away twice.

@@ -2,9 +2,9 @@
 import ./body { Body, Weight }
 import ./forms { CornerCount }
 import ./geometry { Point, to_nanometers }
-import ./hole { Hole }
+import ./hole { Hole, is_within }
 import ./outline { Flaw, Outline }
-import ./overlaps
+import ./overlaps { are_all_apart }
 import ./words { Line, refuse_repeats }
 
 const default_grams = 100.0
@@ -104,6 +104,14 @@ fn read_weight(line: Line, outline: Outline) -> Weight {
 }
 
 fn read_holes(lines: [Line], outline: Outline) -> List<Hole> {
+  claim if succeeds {
+    result.size == lines.size and are_all_apart(result, result.size)
+  }
+
+  claim if succeeds {
+    every hole in result { is_within(hole, outline.corners) }
+  }
+
   holes = lines.map(line => read_hole(line, outline))
   if overlaps.find(holes) is some(later) {
     earlier = holes[..later].first_where(hole => hole.overlaps(holes[later]))
