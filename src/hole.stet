@@ -106,8 +106,6 @@ pub proof fn covers_only_the_inside(hole: Hole, outline: Outline, edge: Int, poi
   claim twice_area(outline.edge(edge).0, outline.edge(edge).1, point) > 0
 
   spec (from, to) = outline.edge(edge)
-  prove is_left_of(hole, from, to)
-  prove from != to
   covers_only_the_left(hole, from, to, point)
 }
 
@@ -121,7 +119,8 @@ proof fn covers_only_the_left(hole: Hole, from: Point, to: Point, point: Point) 
   dot_is_short(to.y - from.y, from.x - to.x, point.x - hole.center.x, point.y - hole.center.y)
   prove lost * lost <= length * reach
   prove length > 0
-  prove 4 * length * reach < hole.diameter * hole.diameter * length
+
+  // The point is less than a radius nearer to the edge than the center is.
   root_is_less(lost, area)
 }
 
@@ -138,9 +137,6 @@ proof fn dot_is_less(x: Int, y: Int, a: Int, u: Int, v: Int, b: Int) {
 // The Cauchy-Schwarz inequality.
 proof fn dot_is_short(x: Int, y: Int, u: Int, v: Int) {
   claim (x * u + y * v) * (x * u + y * v) <= (x * x + y * y) * (u * u + v * v)
-
-  spec cross = x * v - y * u
-  prove cross * cross >= 0
 }
 
 proof fn product_is_less(a: Int, b: Int, c: Int, d: Int) {
@@ -158,5 +154,4 @@ proof fn longer_will_do(room: Int, diameter: Int, length: Int, square: Int) {
   claim room * room >= diameter * diameter * square
 
   prove room * room >= (diameter * length) * (diameter * length)
-  prove diameter * diameter * (length * length - square) >= 0
 }

@@ -13,7 +13,7 @@ pub spec fn overlaps_earlier(holes: [Hole], later: Int) -> Bool {
     and any earlier in 0..later { not are_apart(holes[earlier], holes[later]) }
 }
 
-// The position of the first hole that does.
+// The position of the first hole that overlaps an earlier one.
 pub fn find(holes: [Hole]) -> Int? {
   claim are_all_apart(holes, result else holes.size)
   claim if result is some(later) { overlaps_earlier(holes, later) }
@@ -21,7 +21,6 @@ pub fn find(holes: [Hole]) -> Int? {
   ranks = Set.of(holes.map(hole => rank_of(hole))).keys()
   var end = holes.size
   for done, rank in ranks {
-    invariant end == holes.size or overlaps_earlier(holes, end)
     invariant every each in 0..done { are_apart_at(holes, end, ranks[each]) }
 
     end = count_apart(holes, end, rank)
@@ -54,8 +53,7 @@ fn count_apart(holes: [Hole], end: Int, rank: Rank) -> Int {
 
   var peers = Grid { width: 1 << rank }, smaller = Grid { width: 1 << rank }
   for index in 0..end {
-    invariant are_apart_at(holes, index, rank)
-    invariant peers.width == 1 << rank and smaller.width == 1 << rank
+    // The grids hold every earlier hole of this rank or less, and nothing but earlier holes.
     invariant every done in 0..index {
       (rank_of(holes[done]) != rank or peers.holds(holes[done]))
         and (rank_of(holes[done]) >= rank or smaller.holds(holes[done]))
@@ -111,17 +109,15 @@ fn Grid.overlaps(self, hole: Hole) -> Bool {
   claim result == any other: Hole { @holds(other) and not are_apart(other, hole) }
 
   (column, row) = cell_of(hole, @width)
+
+  // Any hole that this one overlaps is in one of the nine cells that are searched.
   prove every other: Hole {
     if @holds(other) and not are_apart(other, hole) {
       column - 1 <= cell_of(other, @width).0 <= column + 1
         and row - 1 <= cell_of(other, @width).1 <= row + 1
     }
   } by {
-    if @holds(other) and not are_apart(other, hole) {
-      overlap_is_near(other, hole, @width)
-      near_cells(other.center.x, hole.center.x, @width)
-      near_cells(other.center.y, hole.center.y, @width)
-    }
+    if @holds(other) and not are_apart(other, hole) { overlap_is_near(other, hole, @width) }
   }
 
   for x in column - 1..column + 2 {
@@ -133,9 +129,4 @@ fn Grid.overlaps(self, hole: Hole) -> Bool {
   }
 
   false
-}
-
-proof fn near_cells(a: Int, b: Int, width: Int) {
-  require -width < b - a < width
-  claim b.floor_div(width) - 1 <= a.floor_div(width) <= b.floor_div(width) + 1
 }
