@@ -97,4 +97,7 @@
   overlap, and then for cutting through the outline. The message names the first line with that
   mistake, which for an overlap is the first hole that overlaps an earlier one.
 - The report counts holes as it does resting places, as in "1,200 holes".
+- Rounding shows in a ring that has thousands of corners and a wall of a few nanometers. Its balance
+  point is off by 3 nanometers at 100 mm across, and by meters at a kilometer.
+- A hole that's smaller than the mark for a weight or a point shows as a thin ring on that mark.
 - The picture's dashed starting position shows the outline alone, without holes.

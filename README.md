@@ -8,8 +8,9 @@ paths that its points trace.
     tmp/main examples/museum.txt museum.svg
 
 Open museum.svg in a browser. A viewer that can't animate shows the end of each roll.
-examples/odd.txt has a wheel that rolls uphill. The exit code is 1 for a mistake in the scene, 2 for
-a wrong command line or a scene that can't be read, and 3 if the output couldn't be written.
+examples/odd.txt has a wheel that rolls uphill, and one with holes. The exit code is 1 for a mistake
+in the scene, 2 for a wrong command line or a scene that can't be read, and 3 if the output couldn't
+be written.
 
 ## A scene
 
@@ -46,14 +47,21 @@ Lengths are in millimeters, masses in grams and angles in degrees. In an outline
 | `wheel DIAMETER [CORNERS]` | or a regular polygon around 0,0 | 72 corners |
 | `egg WIDTH HEIGHT [CORNERS]` | or an egg around 0,0 | 72 corners |
 | `toy WIDTH HEIGHT [CORNERS]` | or a ball around 0,0, with a cone on top | 73 corners |
-| `mass GRAMS` | its own mass, spread evenly | 100 |
+| `mass GRAMS` | its own mass before drilling, spread evenly | 100 |
 | `weight GRAMS at X,Y` | a hidden weight, with a line for each | none |
+| `hole DIAMETER at X,Y` | a round hole, drilled right through, with a line for each | none |
 | `tilt DEGREES ...` | clockwise, against the ledge. It's let go once from each | 0 |
 | `trace X,Y ...` | points to follow, besides the balance point | the farthest corner |
 
+A hole takes away the mass that it covers, and a weight or a traced point may be in one. It may touch
+another hole or the outline. It can't overlap a hole, or cut through the outline, which would leave a
+dent.
+
 Numbers are read to six decimal places, and can be up to a million either way. An outline of 100,000
-corners takes about a second. The picture grows with the corners and the motion in it, and has no
-limit: the examples are under a megabyte, but an hour of rocking can be over a hundred.
+corners takes about a second, and so do 200,000 holes. Each hole is checked against each edge, so
+10,000 holes in such an outline take about ten. The picture grows with the corners, the holes and
+the motion in it, and has no limit: the examples are under a megabyte, but an hour of rocking can be
+over a hundred.
 
 ## The results
 
@@ -84,6 +92,10 @@ NOTES.md has the finer rules, and the ways in which a real shape would differ.
 
 A roll is a list of poses. These are proved for every roll that's worked out:
 - **No dents.** An outline that's rolled is convex.
+- **Holes.** Every hole in a shape that's rolled is within the outline, so no corner or edge is
+  drilled away. No two overlap, so no material is taken away twice. Both are judged exactly, and
+  touching passes. The search for an overlap finds the first hole that overlaps an earlier one.
+  Naming its line, and how much mass a hole takes away, are only tested.
 - **No slipping or skipping.** From each pose to the next, the shape either keeps its corner in the
   same place, or has an edge flat on the ledge and hands the contact over to that edge's other end.
   That's the edge's length away, to the nearest nanometer, and a hand-over moves no point of the
@@ -123,13 +135,14 @@ that would sink a corner while the shape is over a billionth of a radian from ly
 Only tested:
 - The measurements that those proofs start from: the balance point, the inertia, the angle at each
   corner (so also that the angles add up to a whole turn), and the starting pose. Generated shapes
-  are checked against the rules in the room's own coordinates.
+  are checked against the rules in the room's own coordinates. They have holes too, and a drilled
+  plate is compared with a count of the small squares that are left.
 - That no part of a shape is inside a stop, and that one that leans touches it. Every corner of
   generated shapes is checked in every pose, to two nanometers. So is which starts are refused.
 - The first hit's time, speed and height, and how soon a shape leans.
 - The motion. Each turn, landing and hit of a generated shape is compared with a finely stepped
-  model, and wheels and rocking blocks with textbook results. Under a heavy drag, a change of speed
-  is only checked to within a step or so.
+  model, and wheels, rings and rocking blocks with textbook results. Under a heavy drag, a change of
+  speed is only checked to within a step or so.
 - That a roll ends, that a shape settles, and that it's only stopped once it can't rock visibly, or
   has its balance point above the corner that it stands on.
 - Where a pose puts each point of the shape, beyond its not being below the ledge. The distance in
@@ -141,4 +154,5 @@ Only tested:
 - The picture. test/picture.py plays the SVG, and checks at and between its frames that no shape
   slips, sinks, floats, enters or overtops a stop, or gets higher than it began, and that each trail
   ends at its point. It also checks that each roll is the report's, with the same shape, start, end,
-  distance, time, rocking and first hit.
+  distance, time, rocking and first hit, and that each hole has its true size and place, in the
+  roll and in the portrait, and hides no mark.
