@@ -90,28 +90,32 @@ NOTES.md has the finer rules, and the ways in which a real shape would differ.
 
 ## What's proved, and what's tested
 
-A roll is a list of poses. These are proved for every roll that's worked out:
+A roll is worked out as a list of poses, each of which is the shape at one moment. The proofs are
+about those poses, and take the shape's measurements as given. The measurements, the report and the
+picture are only tested, as is the rest of the second list below.
+
+Proved:
 - **No dents.** An outline that's rolled is convex.
-- **Holes.** Every hole in a shape that's rolled is within the outline, so no corner or edge is
-  drilled away. No two overlap, so no material is taken away twice. Both are judged exactly, and
-  touching passes. The search for an overlap finds the first hole that overlaps an earlier one.
-  Naming its line, and how much mass a hole takes away, are only tested.
+- **Holes.** Every hole in a shape that's rolled is within the outline, and no two overlap. Both are
+  judged exactly, and touching is allowed. If holes do overlap, the first that overlaps an earlier
+  one is found. Naming its line, and how much mass a hole takes away, are only tested.
 - **No slipping or skipping.** From each pose to the next, the shape either keeps its corner in the
-  same place, or has an edge flat on the ledge and hands the contact over to that edge's other end.
-  That's the edge's length away, to the nearest nanometer, and a hand-over moves no point of the
-  shape: while an edge is flat, positions are measured from its left end, so that rounding falls in
-  the turn on its right one. A whole turn is counted just when the contact passes between the last
-  corner and the first.
-- **No sinking.** In every pose, the contact corner is at the level of the ledge, and no corner is
-  below it.
-- **No energy gained.** A shape is let go with no motion. From each pose to the next on one corner,
-  it has no more energy of motion than it had, plus the fall of the balance point or less its rise.
-  A hand-over adds none, and leaves the balance point at exactly the same height. The formula for
-  that rise or fall is only tested.
-- **No energy thrown away.** With `drag 0`, a turn on a corner loses nothing, except that the top of
-  a swing is found to a trillionth of a radian, and that a stop takes what its bounce says. With any
-  drag, a landing leaves just the share that its edge keeps. That share, and what a drag costs, are
-  only tested.
+  same place, or has an edge flat on the ledge and passes the contact to that edge's other end.
+  That's the edge's length away, to the nearest nanometer, and passing it moves no point of the
+  shape. The count of whole turns changes just when the contact passes between the last corner and
+  the first.
+- **No sinking.** A shape never turns on a corner by more than the angle that was measured between
+  its two edges. That this leaves no corner below the ledge is checked each time that a position is
+  worked out. An error of up to a billionth of a radian is put right, and a larger one stops the
+  program.
+- **No energy gained.** A shape is let go with no motion. As it turns on a corner, it gains no more
+  energy of motion than the fall of its balance point gives, and pays for every rise. A landing adds
+  none, and leaves the balance point at the same height. The formula for a rise or fall is only
+  tested.
+- **No energy thrown away during a roll.** With `drag 0`, a turn on a corner loses nothing, except
+  that the top of a swing is found to a trillionth of a radian. With any drag, a landing leaves just
+  the share of the energy that's been worked out for its edge. That share, and what a drag costs,
+  are only tested.
 - **Resting places.** The edges that are found are exactly those that the balance point is vertically
   above, and a roll only ends at rest with such an edge flat on the ledge. The corners and the
   balance point are rounded to a nanometer for this, and the slope's sine and cosine to 12 places. A
@@ -121,30 +125,29 @@ A roll is a list of poses. These are proved for every roll that's worked out:
   has an edge flat with a corner beyond that end. After any other outcome, an edge that's flat is
   wholly on the ledge. A start is refused just if it would have a contact corner off the ledge, or
   is found to be inside a stop.
-- **Stops.** A shape never goes over an end that has a stop, and never turns or hands over beyond
-  the tilt at which it's found to touch one. A hit takes no time, keeps the corner, its place and the
-  tilt, and leaves the energy of motion times the square of the bounce, which is never more. A shape
-  that leans has turned as far as that touch, its weight turns it that way, and it isn't flat on a
-  resting place. Finding the touch, and the formula for which way the weight turns it, are only
-  tested. So is that a hit uses the scene's own bounce, unless the drag is 0.
-- **Time** never runs backward, and a shape is only still moving once the time is up.
-
-Checked as the program runs: a pose's position is worked out from its tilt, and the program stops if
-that would sink a corner while the shape is over a billionth of a radian from lying on an edge.
+- **Stops.** A shape never rolls off an end that has a stop, and never turns past the tilt at which
+  it's found to touch one. Finding that tilt is only tested, and so it isn't proved that the whole
+  shape stays out of the stop.
+- **Hits.** A hit takes no time, doesn't move the shape and adds no energy. With `drag 0`, it leaves
+  the energy of motion times the square of that stop's bounce. With a drag, that's only tested.
+- **Leaning.** A shape that leans has turned as far as the touch that was found, its weight turns it
+  that way, and it isn't flat on a resting place. The formula for which way the weight turns it is
+  only tested.
+- **Time** never runs backward, and a shape is only said to be still moving once the time is up.
 
 Only tested:
 - The measurements that those proofs start from: the balance point, the inertia, the angle at each
-  corner (so also that the angles add up to a whole turn), and the starting pose. Generated shapes
-  are checked against the rules in the room's own coordinates. They have holes too, and a drilled
-  plate is compared with a count of the small squares that are left.
+  corner (so also that the angles add up to a whole turn), the slope's sine and cosine, and the
+  starting pose. Generated shapes are checked against the rules in the room's own coordinates. They
+  have holes too, and a drilled plate is compared with a count of the small squares that are left.
 - That no part of a shape is inside a stop, and that one that leans touches it. Every corner of
   generated shapes is checked in every pose, to two nanometers. So is which starts are refused.
 - The first hit's time, speed and height, and how soon a shape leans.
 - The motion. Each turn, landing and hit of a generated shape is compared with a finely stepped
   model, and wheels, rings and rocking blocks with textbook results. Under a heavy drag, a change of
   speed is only checked to within a step or so.
-- That a roll ends, that a shape settles, and that it's only stopped once it can't rock visibly, or
-  has its balance point above the corner that it stands on.
+- That a roll ends, and not too soon: a shape is only said to rest once it can't rock visibly, and
+  to balance once its balance point is above the corner that it stands on.
 - Where a pose puts each point of the shape, beyond its not being below the ledge. The distance in
   the report, the traced paths and the energy chart come from that.
 - Lifts and heights, against generated shapes that are laid down edge by edge.
