@@ -38,3 +38,43 @@ new line.
    says "balances on corner 3, until anything touches it", with no time or distance.
 8. **A lone `#` cuts a name short.** `title Room # 4` is headed "Room", while `Room #4` is kept.
    README.md doesn't say that a comment can begin in the middle of a line.
+
+## 2027-01-07, a second review, of what the first left out
+
+**One small bug, in the picture.** No wrong answer was found in the report. A `;` stands for a new
+line.
+
+### Bug: a thin shape's portrait doesn't show its holes, or a traced point in one
+- **Input:** `shape Rule; outline 0,0 1000,0 1000,25 0,25; hole 20 at 100,12.5; hole 20 at 900,12.5`
+- **Right answer:** the portrait shows both holes. TICKET.md says "The picture shows each hole at its
+  true size and place, in the shape's portrait and as it rolls". It and NOTES.md both say that a
+  traced point in a hole is still seen.
+- **What it did:** the portrait is a solid green bar. In Chromium, enlarged six times, it's the same
+  pixel for pixel as that of the undrilled rule. With `trace 100,12.5` added, that point isn't seen
+  in the portrait either, and only two slivers of the balance point's mark are.
+- A stout shape can all but lose a small hole too: `outline 0,0 400,0 400,300 0,300; hole 5 at
+  200,2.5`. On the ledge, the rule's holes can be seen.
+
+### What was tried
+- 7,000 random scenes against a new model, for what the first review didn't compare: each resting
+  place's tilt, class, height and lift, the final edge, the time and the count of rocking. 2,000 had
+  drags of 10 to 5,000. One differed, by 0.05 s, in a near tie on when rocking is too small to see.
+- 10,000 outlines with repeats, straight points, spikes, dents and double laps, and 5,000 sets of
+  holes, against exact judges of what's refused and, for holes, which line is named.
+- 5,000 shapes turned by quarters, renumbered and moved almost a kilometer. Every outcome was the same.
+- A ring against a solid wheel in 162 settings. The ring never reached the end first.
+- Toys and eggs of up to 100,001 corners rocking, and 360 tilts at once. Each took under 2 s.
+- Other encodings and line ends, markup in names, the scene on standard input, two runs saving one
+  picture, and a run killed while saving, which keeps the old picture and leaves a hidden file.
+- Whole pages looked at in Chromium: steep and short ledges, mixed sizes, and a picture of 107 MB.
+
+### For the owner to decide
+The first review's eight points are still open. NOTES.md says that a curve is rolled as a polygon,
+but not how much that can change the outcome, as in 1 and 2.
+1. **A wheel doesn't roll down a gentle slope.** `slope 2; shape Wheel; wheel 70` has 72 resting
+   places and "stays at rest on edge 1". A round wheel would roll away.
+2. **The default of 72 corners can decide the outcome, with no warning.** From a tilt of 10°, the egg
+   in examples/museum.txt rests after 55.9 mm. With 360 or 720 corners it goes on over its end, and
+   rests on its other side after 375 mm.
+3. **A point that's traced at the balance point has no mark.** In `slope 4; shape Ring; wheel 70;
+   hole 50 at 0,0; trace 0,0`, only its trail is seen, and that hides the balance point's trail.
