@@ -5,6 +5,8 @@ const square = "shape Square\noutline 0,0 10,0 10,10 0,10\n"
 const dented = "shape Flag\noutline 0,0 4,0 4,4 2,1 0,4\n"
 const too_bouncy = "stop right 1.5\n\nshape Wheel\n  wheel 70\n"
 
+const not_a_picture = "won't overwrite a file that isn't a picture"
+
 const too_close =
   "ledge 200\nstart 25\nstop left\n\nshape Domino\n  outline 0,0 20,0 20,100 0,100\n  tilt -20\n"
 
@@ -113,6 +115,13 @@ test "the picture never replaces the scene" with scenarios {
   with_tool(() => {
     expect run_command("square ./square") == refusal(2, "the picture would overwrite the scene")
     expect read_file("square") == square
+  })
+}
+
+test "the picture doesn't replace another scene, as `roll *.txt` would have it do" with scenarios {
+  with_tool(() => {
+    expect run_command("square all") == refusal(2, "all: {not_a_picture}")
+    expect read_file("all") == everything
   })
 }
 
