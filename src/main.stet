@@ -26,6 +26,33 @@ table Trouble | exit_code: u8 {
 
 data Failure { trouble: Trouble, message: Text }
 
+// These are printed to and never replaced, even if the shell has sent them to a file.
+const standard_streams: List<Text> = [
+  "/dev/stdout", "/dev/fd/1", "/proc/self/fd/1",
+  "/dev/stderr", "/dev/fd/2", "/proc/self/fd/2",
+]
+
+// A run never destroys a file that isn't a picture.
+claim never uses files except [files.read, io.save_or_print]
+
+claim before io.save_or_print(out, _) {
+  if out is some(path) {
+    standard_streams.has(path.display()) or has_nothing_to_lose(path) or is_a_picture(path)
+  }
+}
+
+spec fn has_nothing_to_lose(path: Path) -> Bool {
+  any io.stat(asked) returned found {
+    asked == path and if found is some(stat) { stat.kind != :file or stat.size == 0 }
+  }
+}
+
+spec fn is_a_picture(path: Path) -> Bool {
+  any io.File.read_exact(file, at, _) returned some(bytes) {
+    file.name == path.display() and at == 0 and bytes.starts_with("<svg")
+  }
+}
+
 fn load(options: Options) -> Exhibit {
   name = options.scene.text()
   text = io.read_text(options.scene.path()) catch e {

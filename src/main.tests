@@ -1,5 +1,7 @@
 // These tests run the real main on a simulated machine.
-import server/scenarios { CommandResult, check_all_or_nothing, read_file, run_command }
+import server/scenarios {
+  CommandResult, check_all_or_nothing, read_file, read_file_bytes, run_command, write_file,
+}
 
 const square = "shape Square\noutline 0,0 10,0 10,10 0,10\n"
 const dented = "shape Flag\noutline 0,0 4,0 4,4 2,1 0,4\n"
@@ -122,6 +124,33 @@ test "the picture doesn't replace another scene, as `roll *.txt` would have it d
   with_tool(() => {
     expect run_command("square all") == refusal(2, "all: {not_a_picture}")
     expect read_file("all") == everything
+  })
+}
+
+// How a file may begin. Most of these are near misses for a picture.
+table Opening | text: Str {
+  nothing     | ""
+  picture     | "<svg"
+  cut_short   | "<sv"
+  capitals    | "<SVG"
+  indented    | " <svg"
+  marked      | "\u{feff}<svg"
+  declared    | "<?xml version='1.0'?><svg"
+  blank       | "\n"
+}
+
+test "a file is replaced just if it's empty or a picture" (rest: List<u8>) with scenarios {
+  before = concat([each(Opening.all).text, rest])
+  with_tool(() => {
+    write_file("old.svg", before)
+    result = run_command("square old.svg")
+    if before.is_empty() or before.starts_with("<svg") {
+      expect result.exit_code == 0
+      expect read_file("old.svg") is some(svg) and svg.contains(">Square<")
+    } else {
+      expect result == refusal(2, "old.svg: {not_a_picture}")
+      expect read_file_bytes("old.svg") == before
+    }
   })
 }
 
