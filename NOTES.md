@@ -23,6 +23,7 @@
     says.
 12. A shape that's said to lean is touching that stop, and its weight presses it there.
 13. A drilled shape balances, rests and rolls as the material that's left would, with its weights.
+14. A run never destroys a file that isn't a picture.
 
 ## Other rules
 - Each shape rolls alone on its own copy of the ledge, at one scale and by one clock, so shapes
@@ -60,7 +61,10 @@
 - Neighboring resting edges with the same class, height and lift share a row of the report. It runs
   counterclockwise, so its edges may be "72-2", and its tilts run upward, as in "0° to 355°".
 - "Having rocked" counts the times that a shape turned back by a degree or more, from a stop too.
-- The picture replaces any file of its name, apart from the scene itself.
+- A file that has something in it, but can't be read, isn't taken for a picture. A link counts as the
+  file that it leads to. A mistake in the scene is said before a refusal to overwrite.
+- A picture can be sent to /dev/stdout or /dev/stderr, or to their names in /dev/fd and /proc/self/fd,
+  even if the shell is adding that stream to a file.
 - The picture has no size limit, so a 2,001-corner toy that rocks for an hour makes 156 MB.
 
 ### Stops

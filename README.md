@@ -9,8 +9,11 @@ paths that its points trace.
 
 Open museum.svg in a browser. A viewer that can't animate shows the end of each roll.
 examples/odd.txt has a wheel that rolls uphill, and one with holes. The exit code is 1 for a mistake
-in the scene, 2 for a wrong command line or a scene that can't be read, and 3 if the output couldn't
-be written.
+in the scene, 2 for a wrong command line, a scene that can't be read or a file that it won't
+overwrite, and 3 if the output couldn't be written.
+
+The picture replaces an ordinary file only if that's empty or begins with `<svg`, as every picture
+does. Any other is left untouched, and there's no report. A device such as /dev/null is written to.
 
 ## A scene
 
@@ -95,6 +98,10 @@ about those poses, and take the shape's measurements as given. The measurements,
 picture are only tested, as is the rest of the second list below.
 
 Proved:
+- **No file destroyed.** Nothing is written but to a standard stream, or to a path that this run has
+  found to be missing, empty, no ordinary file, or a file that begins with `<svg`. Another program
+  could still change that file between the look and the save. That an old picture is replaced, and
+  the message and exit code for any other file, are only tested.
 - **No dents.** An outline that's rolled is convex.
 - **Holes.** Every hole in a shape that's rolled is within the outline, and no two overlap. Both are
   judged exactly, and touching is allowed. If holes do overlap, the first that overlaps an earlier

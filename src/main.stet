@@ -66,16 +66,32 @@ fn load(options: Options) -> Exhibit {
 }
 
 fn save(exhibit: Exhibit, options: Options) {
-  path = options.picture.path()
+  (name, path) = (options.picture.text(), options.picture.path())
   {
     if io.is_same_file(options.scene.path(), path) {
-      fail Failure { trouble: :bad_file, message: "the picture would overwrite the scene" }
+      fail Failure { trouble: :bad_file, message: "{name}: the picture would overwrite the scene" }
     }
 
-    io.save_or_print(path, add => add(picture.draw(exhibit)))
+    // Drawing can be slow, so it comes first, and the file has little time to change after this.
+    svg = picture.draw(exhibit)
+    if objection_to_replacing(path) is some(objection) {
+      fail Failure { trouble: :bad_file, message: "{name}: won't overwrite {objection}" }
+    }
+
+    io.save_or_print(path, add => add(svg))
   } catch io.Error(e) {
     fail Failure { trouble: :lost_output, message: "{e}" }
   }
+}
+
+// Only an ordinary file is read, since reading a pipe or a terminal would wait for input.
+fn objection_to_replacing(path: Path) -> Str? {
+  if standard_streams.has(path.display()) { return none }
+  found = try io.stat(path)
+  if found.kind != :file or found.size == 0 { return none }
+  opening = io.open(path).read_exact(0, "<svg".size) catch _ { return "a file that can't be read" }
+  if opening is some(bytes) and bytes.starts_with("<svg") { return none }
+  "a file that isn't a picture"
 }
 
 fn run(options: Options) {

@@ -1,4 +1,5 @@
 // These tests run the real main on a simulated machine.
+import file_details
 import server/scenarios {
   CommandResult, check_all_or_nothing, read_file, read_file_bytes, run_command, write_file,
 }
@@ -115,7 +116,8 @@ test "a mistake about a hole is a mistake in the scene" with scenarios {
 
 test "the picture never replaces the scene" with scenarios {
   with_tool(() => {
-    expect run_command("square ./square") == refusal(2, "the picture would overwrite the scene")
+    expect run_command("square ./square")
+      == refusal(2, "./square: the picture would overwrite the scene")
     expect read_file("square") == square
   })
 }
@@ -151,6 +153,23 @@ test "a file is replaced just if it's empty or a picture" (rest: List<u8>) with 
       expect result == refusal(2, "old.svg: {not_a_picture}")
       expect read_file_bytes("old.svg") == before
     }
+  })
+}
+
+test "a mistake in the scene is said before a file that isn't a picture" with scenarios {
+  with_tool(() => {
+    expect run_command("empty all") == refusal(1, "empty: there's no `shape` to roll")
+    expect read_file("all") == everything
+  })
+}
+
+test "a file that can't be read isn't taken for a picture" with scenarios {
+  with_tool(() => {
+    scenarios.main_host().edit_disk(disk => {
+      with Fs, Disk, FileInfo, FileControl = edit disk { file_details.chmod("all", 0o200) }
+    })
+
+    expect run_command("square all") == refusal(2, "all: won't overwrite a file that can't be read")
   })
 }
 

@@ -29,3 +29,28 @@ expect_text 'reaches the right end'
 printf 'shape Wheel\nwheel 10000 100000\n' > fine.txt
 timeout 30 "$PROGRAM" fine.txt fine.svg > out || { echo "100,000 corners: exit code $?"; exit 1; }
 expect_text '100,000 resting places'
+
+# A picture replaces an earlier one, but no other file, even by way of a link.
+printf 'shape Square\nwheel 40 4\n' > square.txt
+"$PROGRAM" square.txt museum.svg > out
+echo precious > notes.txt
+ln -s notes.txt link.svg
+code=0
+"$PROGRAM" square.txt link.svg 2> out || code=$?
+[ "$code $(cat notes.txt)" = '2 precious' ] || { echo "a link: exit code $code"; exit 1; }
+expect_text "link.svg: won't overwrite"
+
+# A device, a pipe or a standard stream takes the picture, and loses nothing by it.
+"$PROGRAM" square.txt /dev/null > out
+expect_text 'stays at rest'
+mkfifo pipe
+timeout 30 cat pipe > out &
+timeout 30 "$PROGRAM" square.txt pipe > /dev/null
+wait
+expect_text '</svg>'
+for stream in /dev/stdout /dev/stderr /dev/fd/1 /dev/fd/2 /proc/self/fd/1 /proc/self/fd/2; do
+  echo precious > out
+  "$PROGRAM" square.txt "$stream" >> out 2>&1
+  expect_text precious
+  expect_text '</svg>'
+done
