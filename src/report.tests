@@ -70,3 +70,86 @@ test "each stop has a line under the ledge's, left first" {
     Square
     """)
 }
+
+test "a wheel rolls down a gentle slope, where a coarse one stays" {
+  text = "slope 2\nledge 400\nstart 100\nshape Wheel\nwheel 70\nshape Coarse wheel\nwheel 70 72"
+  expect report_on(text) == """
+    How odd shapes roll
+    A ledge of 400 mm that falls 2° to the right.
+
+    Wheel
+      360 corners, with the balance point at 0,0.
+      No resting place.
+      From a tilt of 0°: reaches the right end after 2.09 s, 299.9 mm to the right.
+
+    Coarse wheel
+      72 corners, with the balance point at 0,0.
+      72 resting places:
+        edge  from          to                  tilt  class       height      lift
+        1-72  -1.53,-34.97  -1.53,-34.97  0° to 355°  delicate  34.97 mm  <0.01 mm
+      From a tilt of 0°: stays at rest on edge 1.
+
+    """
+}
+
+test "the museum's egg goes over its end, as a finely drawn one does" {
+  text = """
+    slope 4
+    ledge 600
+    start 140
+    stop right
+
+    shape Egg
+      egg 60 80
+      tilt 10
+    """
+
+  expect report_on(text) == """
+    How odd shapes roll
+    A ledge of 600 mm that falls 4° to the right.
+    The right end has a stop with a bounce of 0.5.
+
+    Egg
+      360 corners, with the balance point at 0,-1.8.
+      9 resting places:
+        edge  from           to                tilt  class       height      lift
+        102   28.09,7.29     27.91,7.97     105.06°  delicate  29.49 mm  <0.01 mm
+        103   27.91,7.97     27.72,8.66      105.7°  firm      29.51 mm   9.14 mm
+        177   1.9,39.88      1.48,39.93     173.42°  delicate  41.62 mm  <0.01 mm
+        270   -29.39,1.05    -29.49,0.35    -98.29°  delicate  29.49 mm  <0.01 mm
+        271   -29.49,0.35    -29.58,-0.35   -97.57°  firm      29.52 mm   4.99 mm
+        343   -10.97,-37.93  -10.41,-38.15  -20.89°  delicate  37.67 mm  <0.01 mm
+        344   -10.41,-38.15  -9.84,-38.35    -19.7°  delicate  37.73 mm  <0.01 mm
+        345   -9.84,-38.35   -9.26,-38.55   -18.53°  delicate  37.78 mm  <0.01 mm
+        346   -9.26,-38.55   -8.68,-38.73   -17.35°  delicate  37.84 mm  <0.01 mm
+      From a tilt of 10°: rests on edge 271 at -97.57° after 16.84 s, 374.9 mm to the right, having rocked 44 times.
+        First hits the right stop after 1.73 s, at 315 mm/s, 31.6 mm above the ledge.
+
+    """
+}
+
+test "a toy has 361 corners, and stands on its first edge" {
+  text = """
+    ledge 400
+
+    shape Weighted toy
+      toy 60 96
+      mass 40
+      weight 120 at 0,-20
+    """
+
+  expect report_on(text) == """
+    How odd shapes roll
+    A level ledge of 400 mm.
+
+    Weighted toy
+      361 corners, with the balance point at 0,-12.86.
+      3 resting places:
+        edge  from       to           tilt  class       height      lift
+        1     -0.17,-30  0.17,-30       0°  firm      17.14 mm  61.73 mm
+        2     0.17,-30   0.51,-30    0.65°  delicate  17.14 mm  <0.01 mm
+        361   -0.51,-30  -0.17,-30  -0.65°  delicate  17.14 mm  <0.01 mm
+      From a tilt of 0°: stays at rest on edge 1.
+
+    """
+}
