@@ -53,13 +53,15 @@
   can move such a point off the edge, and it may then be refused as a dent.
 - A weight has to be inside its outline or on it, but a traced point may be anywhere.
 - A toy always has an odd number of corners, so an even number is raised by one.
+- A curve that's too thin to keep its corners apart is refused, whether or not the scene gives their
+  count. So `toy 0.01 10` needs a count that's lower than the default.
 - A curve is rolled as the polygon that stands for it, so one smooth resting position often shows as
   a few neighboring edges, of which only the lowest, and any that are level with it, can be firm.
 - A lift only counts the way to a lower place. So `toy 60 62` on the level is firm on either side,
-  with a lift of 2.01 mm, though about 0.3 mm would roll it over to the other.
+  with a lift of 1.99 mm, though about 0.3 mm would roll it over to the other.
 - For a lift, places whose heights are within 0.0001 mm count as level with each other.
 - Neighboring resting edges with the same class, height and lift share a row of the report. It runs
-  counterclockwise, so its edges may be "72-2", and its tilts run upward, as in "0° to 355°".
+  counterclockwise, so its edges may be "360-2", and its tilts run upward, as in "0° to 359°".
 - "Having rocked" counts the times that a shape turned back by a degree or more, from a stop too.
 - A file that has something in it, but can't be read, isn't taken for a picture. A link counts as the
   file that it leads to. A mistake in the scene is said before a refusal to overwrite.

@@ -47,14 +47,17 @@ Lengths are in millimeters, masses in grams and angles in degrees. In an outline
 | For a shape | Meaning | Default |
 |-|-|-|
 | `outline X,Y ...` | its corners in order, either way round, on one line or several | |
-| `wheel DIAMETER [CORNERS]` | or a regular polygon around 0,0 | 72 corners |
-| `egg WIDTH HEIGHT [CORNERS]` | or an egg around 0,0 | 72 corners |
-| `toy WIDTH HEIGHT [CORNERS]` | or a ball around 0,0, with a cone on top | 73 corners |
+| `wheel DIAMETER [CORNERS]` | or a regular polygon around 0,0 | 360 corners |
+| `egg WIDTH HEIGHT [CORNERS]` | or an egg around 0,0 | 360 corners |
+| `toy WIDTH HEIGHT [CORNERS]` | or a ball around 0,0, with a cone on top | 361 corners |
 | `mass GRAMS` | its own mass before drilling, spread evenly | 100 |
 | `weight GRAMS at X,Y` | a hidden weight, with a line for each | none |
 | `hole DIAMETER at X,Y` | a round hole, drilled right through, with a line for each | none |
 | `tilt DEGREES ...` | clockwise, against the ledge. It's let go once from each | 0 |
 | `trace X,Y ...` | points to follow, besides the balance point | the farthest corner |
+
+A curve is rolled as a polygon, so a wheel of N corners can rest on slopes up to 180/N degrees, which
+is half a degree by default. A close outcome is worth trying again with more corners.
 
 A hole takes away the mass that it covers, and a weight or a traced point may be in one. It may touch
 another hole or the outline. It can't overlap a hole, or cut through the outline, which would leave a
@@ -63,7 +66,7 @@ dent.
 Numbers are read to six decimal places, and can be up to a million either way. An outline of 100,000
 corners takes about a second, and so do 200,000 holes. Each hole is checked against each edge, so
 10,000 holes in such an outline take about ten. The picture grows with the corners, the holes and
-the motion in it, and has no limit: the examples are under a megabyte, but an hour of rocking can be
+the motion in it, and has no limit: the examples are under two megabytes, but an hour of rocking can be
 over a hundred.
 
 ## The results
@@ -158,6 +161,7 @@ Only tested:
 - Where a pose puts each point of the shape, beyond its not being below the ledge. The distance in
   the report, the traced paths and the energy chart come from that.
 - Lifts and heights, against generated shapes that are laid down edge by edge.
+- That the default count of corners is close to the curve, and the slopes that a wheel can rest on.
 - That a scene and its mirror image get mirrored answers.
 - Reading a scene (including finding an outline's corners and direction), and the report. Its table
   is read back, and a shape that's started from a tilt in it has to lie still.

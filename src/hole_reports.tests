@@ -54,10 +54,10 @@ test "a ring hits a stop, and leans there" {
     The right end has a stop with a bounce of 0.
 
     Ring
-      72 corners and 1 hole, with the balance point at 0,0.
+      360 corners and 1 hole, with the balance point at 0,0.
       No resting place.
-      From a tilt of 0°: leans on the right stop at 73.97° after 1.15 s, 265 mm to the right.
-        First hits the right stop after 1.15 s, at 381 mm/s, 34.1 mm above the ledge.
+      From a tilt of 0°: leans on the right stop at 73.82° after 1.10 s, 265 mm to the right.
+        First hits the right stop after 1.10 s, at 415 mm/s, 34.8 mm above the ledge.
 
     """
 }

@@ -11,6 +11,6 @@ test "only the resting edges are colored and numbered" {
 
 test "a wheel gets only the numbers that fit around it" {
   svg = portrait_of("shape Wheel\nwheel 80")
-  expect svg.count("class='edge delicate'") == 72
+  expect svg.count("class='edge delicate'") == 360
   expect 8 <= svg.count("</text>") <= 18
 }

@@ -23,7 +23,7 @@ test "lists the resting places, and each outcome" {
 }
 
 test "a wheel takes one row on the level, and has no table on a slope" {
-  expect report_on("shape Wheel\nwheel 80").contains("""
+  expect report_on("shape Wheel\nwheel 80 72").contains("""
     1-72  -1.74,-39.96  -1.74,-39.96  0° to 355°  delicate  39.96 mm  0.04 mm
     """)
   expect report_on("slope -5\nshape Wheel\nwheel 80").contains("""
@@ -49,12 +49,12 @@ expect not report_on("title A\u{1b}[2J\nshape B\u{1b}[2J\nwheel 80 4").contains(
 expect number(-0.001, 2) == "0"
 
 test "a tilt that's copied from the table of resting places stays at rest" {
-  expect report_on("shape Egg\negg 60 84").contains("  97.21°")
-  expect report_on("shape Egg\negg 60 84\ntilt 97.21").contains("stays at rest on edge 19.")
+  expect report_on("shape Egg\negg 60 84 72").contains("  97.21°")
+  expect report_on("shape Egg\negg 60 84 72\ntilt 97.21").contains("stays at rest on edge 19.")
 }
 
 test "so does one whose place is delicate" {
-  egg = "slope 1\nshape Egg\negg 60 80"
+  egg = "slope 1\nshape Egg\negg 60 80 72"
   expect report_on(egg).contains("  5.74°  delicate")
   expect report_on("{egg}\ntilt 5.74").contains("stays at rest on edge 2.")
 }

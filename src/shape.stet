@@ -8,7 +8,7 @@ import ./overlaps { are_all_apart }
 import ./words { Line, refuse_repeats }
 
 const default_grams = 100.0
-const default_corners = 72
+const default_corners = 360  // A toy gets one more, since its count is odd.
 
 pub data Shape {
   line: Int,

@@ -39,7 +39,7 @@ test "a shape starts upright, and traces its farthest corner" {
 }
 
 expect parse("shape Hexagon\nwheel 80 6").body.outline.size() == 6
-expect parse("shape Egg\negg 60 84").body.outline.size() == 72
+expect parse("shape Egg\negg 60 84").body.outline.size() == 360
 expect parse("shape\nwheel 80") fails Mistake { line: 1, message: "expected `shape NAME`" }
 
 test "a mistake in an outline is named with its line" {

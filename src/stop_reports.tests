@@ -23,10 +23,10 @@ test "a wheel that doesn't bounce leans as soon as it hits" {
     The right end has a stop with a bounce of 0.
 
     Wheel
-      72 corners, with the balance point at 0,0.
+      360 corners, with the balance point at 0,0.
       No resting place.
-      From a tilt of 0°: leans on the right stop at 16.9° after 1.88 s, 450 mm to the right.
-        First hits the right stop after 1.88 s, at 371 mm/s, 35.4 mm above the ledge.
+      From a tilt of 0°: leans on the right stop at 16.67° after 1.75 s, 450 mm to the right.
+        First hits the right stop after 1.75 s, at 412 mm/s, 34.9 mm above the ledge.
 
     """
 }
@@ -185,9 +185,9 @@ test "an end with no stop is reached as ever" {
     The right end has a stop with a bounce of 0.8.
 
     Wheel
-      72 corners, with the balance point at 0,0.
+      360 corners, with the balance point at 0,0.
       No resting place.
-      From a tilt of 0°: reaches the left end after 0.57 s, 100.8 mm to the left.
+      From a tilt of 0°: reaches the left end after 0.54 s, 100.2 mm to the left.
 
     """
 }

@@ -9,15 +9,15 @@ expect_text() {
 examples=$(dirname "$0")/../examples
 
 "$PROGRAM" "$examples/museum.txt" museum.svg > out
-expect_text 'From a tilt of 10°: rests on edge 21'
+expect_text 'From a tilt of 10°: rests on edge 271'
 expect_text 'From a tilt of 0°: leans on the right stop'
 expect_text '    First hits the right stop'
-expect_text 'From a tilt of 110°: rests on edge 3'
+expect_text 'From a tilt of 110°: rests on edge 9'
 
 # The weighted wheel ends up uphill of where it began.
 "$PROGRAM" "$examples/odd.txt" odd.svg > out
-expect_text '59.8 mm to the left'
-expect_text '72 corners and 2 holes'
+expect_text '59.6 mm to the left'
+expect_text '360 corners and 2 holes'
 
 # Far more corners than a drawing needs, each of which touches the ledge.
 printf 'slope 20\nshape Wheel\nwheel 1000 20000\n' > large.txt
