@@ -1,0 +1,87 @@
+// Reads a portrait back from its SVG, and checks that what marks a resting edge hides nothing.
+import vectors { vec2 }
+import ./exhibit { Exhibit }
+import ./geometry { Vector }
+import ./portrait
+import ./scene
+
+// From the style sheet, in pixels. A digit's size is Arial's.
+const color_radius = 2.0
+const line_radius = 0.5
+const digit = vec2(6.2, 8.0)
+
+// One element of the SVG. A higher layer is painted later.
+data Element { layer: Int, source: Text }
+
+fn Element.attribute(self, name: Str) -> Str? { (try @source.cut_text(" {name}='").1).cut('\'').0 }
+fn Element.number(self, name: Str) -> F64 { to_number(@attribute(name) else "0") }
+fn Element.kind(self) -> Str { (@attribute("class") else "").cut(' ').0 }
+fn Element.center(self) -> Vector { vec2(@number("cx"), @number("cy")) }
+
+// Every circle but a weight has a line around it.
+fn Element.radius(self) -> F64 {
+  @number("r") + if @kind() == "weight" { 0.0 } else { line_radius }
+}
+
+fn Element.points(self) -> List<Vector> {
+  text = @attribute("points") else panic("it has points")
+  text.words().map(word => to_number(word)).chunks(2).map(xy => vec2(xy[0], xy[1]))
+}
+
+fn to_number(word: Str) -> F64 { word.to_float() else panic("it's a number") }
+
+// How far a point is from the paint of an edge's color. It's negative inside it.
+fn color_gap(color: Element, point: Vector) -> F64 {
+  ends = color.points()
+  (along, arm) = (ends[1] - ends[0], point - ends[0])
+  share = if along.length() == 0.0 { 0.0 } else { arm.dot(along) / along.length_squared() }
+  (arm - along * share.clamp(0.0, 1.0)).length() - color_radius
+}
+
+// How far a point is from the box around an edge's number.
+fn number_gap(number: Element, point: Vector) -> F64 {
+  digits = number.source.cut('>').1 else panic("it has text")
+  half = vec2(digit.x * F64(digits.size), digit.y) / 2.0
+  center = vec2(number.number("x"), number.number("y") - half.y)
+  ((point - center).abs() - half).max(vec2(0.0, 0.0)).length()
+}
+
+fn of_kind(elements: [Element], kinds: [Str]) -> List<Element> {
+  elements.filter(element => kinds.has(element.kind()))
+}
+
+fn check_portrait(text: Str) {
+  study = Exhibit(scene.read("time 0.01\n{text}")).studies[0]
+  sources = portrait.draw(study).into_text().split('<').map(source => "{source}")
+  elements = List.filled_by(sources.size, layer => Element { layer, source: sources[layer] })
+  (holes, marks) = (of_kind(elements, ["rim"]), of_kind(elements, ["weight", "pen", "balance"]))
+  (colors, numbers) = (of_kind(elements, ["edge"]), of_kind(elements, ["number"]))
+  expect holes.size == study.track.body.holes.size and colors.size == study.rests.size
+  expect marks.size == study.track.body.weights.size + study.traces.size + 1
+
+  // A hole is cut out, so even paint that's under the body would fill it.
+  for color in colors {
+    for hole in holes { expect color_gap(color, hole.center()) > hole.radius() }
+    for mark in marks {
+      expect color.layer < mark.layer or color_gap(color, mark.center()) > mark.radius()
+    }
+  }
+
+  for number in numbers {
+    for circle in holes + marks { expect number_gap(number, circle.center()) > circle.radius() }
+  }
+}
+
+test "a thin rule's portrait shows its holes and marks" {
+  check_portrait("""
+    shape Rule
+    outline 0,0 1000,0 1000,25 0,25
+    hole 20 at 100,12.5
+    hole 20 at 900,12.5
+    trace 100,12.5
+    """)
+}
+
+test "a small hole by an edge is seen" {
+  check_portrait("shape Plate\noutline 0,0 400,0 400,300 0,300\nhole 5 at 200,2.5")
+}
