@@ -1,7 +1,9 @@
-// Reads a portrait back from its SVG, and checks that what marks a resting edge hides nothing.
+// Reads a portrait back from its SVG, and checks that what marks a resting edge hides nothing, and
+// is seen itself.
 import vectors { vec2 }
-import ./exhibit { Exhibit }
-import ./geometry { Vector }
+import ./exhibit { Exhibit, Study }
+import ./generated { Millimeters, Sample }
+import ./geometry { Vector, to_mm }
 import ./portrait
 import ./scene
 
@@ -24,9 +26,12 @@ fn Element.radius(self) -> F64 {
 }
 
 fn Element.points(self) -> List<Vector> {
-  text = @attribute("points") else panic("it has points")
+  // A drilled body is a path, which begins with its outline.
+  text = @attribute("points") else (@attribute("d") else panic("it has points"))[1..].cut('Z').0
   text.words().map(word => to_number(word)).chunks(2).map(xy => vec2(xy[0], xy[1]))
 }
+
+fn Element.middle(self) -> Vector { @points()[0].mix(@points()[1], 0.5) }
 
 fn to_number(word: Str) -> F64 { word.to_float() else panic("it's a number") }
 
@@ -70,6 +75,35 @@ fn check_portrait(text: Str) {
   for number in numbers {
     for circle in holes + marks { expect number_gap(number, circle.center()) > circle.radius() }
   }
+
+  check_colors_are_seen(study, elements)
+}
+
+// Each resting edge has its color on it or straight out from it, and nothing is painted over that
+// color's middle but more of the same.
+fn check_colors_are_seen(study: Study, elements: [Element]) {
+  corners = of_kind(elements, ["body"])[0].points()
+  colors = of_kind(elements, ["edge"]).map(color => (color, color.middle()))
+  for rest in study.rests {
+    (from, to) = study.track.body.outline.edge(rest.edge)
+    along = vec2(1.0, -1.0).times(from.toward(to)) / from.toward(to).length()
+    middle = corners[rest.edge].mix(corners[(rest.edge + 1) % corners.size], 0.5)
+    expect colors.any(((color, spot)) => {
+      (spot - middle).dot(along).abs() < 0.02
+        and along.cross(spot - middle) > -0.02
+        and color.attribute("class") == "edge {rest.class.name}"
+        and not elements[color.layer + 1..].any(later => covers(later, color, spot))
+    })
+  }
+}
+
+fn covers(later: Element, color: Element, spot: Vector) -> Bool {
+  match later.kind() {
+    "weight" | "pen" | "balance" => (spot - later.center()).length() < later.radius() + color_radius
+    "number" => number_gap(later, spot) < color_radius
+    "edge" => later.attribute("class") != color.attribute("class") and color_gap(later, spot) < 0.0
+    else => false
+  }
 }
 
 test "a thin rule's portrait shows its holes and marks" {
@@ -84,4 +118,38 @@ test "a thin rule's portrait shows its holes and marks" {
 
 test "a small hole by an edge is seen" {
   check_portrait("shape Plate\noutline 0,0 400,0 400,300 0,300\nhole 5 at 200,2.5")
+}
+
+// In percent of the way from the middle to the rim, so a traced point may be well outside.
+type Reach = Int where -150 <= it <= 150
+
+fn traces_of(reaches: [(Reach, Reach)], width: Int, height: Int) -> Text {
+  reaches.map(((x, y)) => "trace {F64(x * width) / 100.0},{F64(y * height) / 100.0}").join("\n")
+}
+
+test "a generated shape's portrait hides nothing" (sample: Sample, reaches: List<(Reach, Reach)>) {
+  body = sample.track().body
+  corners = body.outline.corners.map(corner => "{corner}")
+  weights = body.weights.map(weight => "weight {weight.grams} at {weight.at}")
+  holes = body.holes.map(hole => "hole {to_mm(hole.diameter)} at {hole.center}")
+  check_portrait("""
+    slope {sample.slope / each(1, 100)}
+    shape Sample
+    outline {corners.join(" ")}
+    {(weights + holes).join("\n")}
+    {traces_of(reaches, sample.width, sample.height)}
+    """)
+}
+
+// Its edges are far shorter than a mark is wide, and its numbers have up to three digits.
+test "nor does a curve's" (size: Millimeters, extra: Millimeters, reaches: List<(Reach, Reach)>) {
+  (width, height) = (2 * size, 2 * (size + extra))
+  form = each("egg {width} {height}", "egg {height} {width}", "toy {width} {height}")
+  check_portrait("shape Curve\n{form}\n{traces_of(reaches, size, size + extra)}")
+}
+
+test "nor does a wheel's, with marks and a hole at its rim" {
+  check_portrait(
+    "shape Wheel\nwheel 80\nhole 2 at -38.9,0\nweight 0.001 at 39.9,0\ntrace 0,40 0,-50"
+  )
 }
