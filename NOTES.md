@@ -24,6 +24,7 @@
 12. A shape that's said to lean is touching that stop, and its weight presses it there.
 13. A drilled shape balances, rests and rolls as the material that's left would, with its weights.
 14. A run never destroys a file that isn't a picture.
+15. Nothing that marks a resting edge hides a hole or a mark, and its color is seen itself.
 
 ## Other rules
 - Each shape rolls alone on its own copy of the ledge, at one scale and by one clock, so shapes
@@ -67,6 +68,9 @@
   file that it leads to. A mistake in the scene is said before a refusal to overwrite.
 - A picture can be sent to /dev/stdout or /dev/stderr, or to their names in /dev/fd and /proc/self/fd,
   even if the shell is adding that stream to a file.
+- In a portrait, a resting edge's color and number are outside the outline. A color stands further
+  out where a mark or a safer class's color would cover its middle, and a number goes beyond those.
+- The balance point's mark may cover a point that's traced there.
 - The picture has no size limit, so a 2,001-corner toy that rocks for an hour makes 156 MB.
 
 ### Stops

@@ -170,3 +170,5 @@ Only tested:
   ends at its point. It also checks that each roll is the report's, with the same shape, start, end,
   distance, time, rocking and first hit, and that each hole has its true size and place, in the
   roll and in the portrait, and hides no mark.
+- The portrait. Those of generated shapes are read back, to check that no resting edge's color or
+  number hides a hole or a mark, and that each color is seen.

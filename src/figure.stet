@@ -7,6 +7,11 @@ import ./geometry { Point, Vector, to_mm }
 import ./hole { Hole }
 import ./svg { pair, pairs, pixels }
 
+// In pixels.
+pub const weight_radius = 6.0
+pub const pen_radius = 3.5
+const balance_radius = 4.5  // As `balance_mark` draws it.
+
 // `scale` is in pixels to the millimeter.
 pub fn spot(body: Body, point: Point, scale: F64) -> Vector {
   on_screen(body.balance_point.toward(point), scale)
@@ -40,7 +45,7 @@ pub fn ink(trace: Int) -> Text { "ink{trace % 4}" }
 fn pens(study: Study, scale: F64) -> List<Html> {
   List.filled_by(study.traces.size, index => {
     tip = spot(study.track.body, study.traces[index], scale)
-    "{line("spoke", vec2(0.0, 0.0), tip)}{dot("pen {ink(index)}", tip, 3.5)}"
+    "{line("spoke", vec2(0.0, 0.0), tip)}{dot("pen {ink(index)}", tip, pen_radius)}"
   })
 }
 
@@ -68,9 +73,17 @@ fn rim(body: Body, hole: Hole, scale: F64) -> Html {
   "<circle class='rim' cx='{x}' cy='{y}' r='{pixels(radius)}' fill='none' stroke='#b89b6e' stroke-width='{width}'/>\n"
 }
 
+// The center and radius of each mark that `draw` makes, out to the edge of any line around it.
+pub fn marks(study: Study, scale: F64) -> List<(Vector, F64)> {
+  body = study.track.body
+  [(vec2(0.0, 0.0), balance_radius + 0.5)]
+    + body.weights.map(weight => (spot(body, weight.at, scale), weight_radius))
+    + study.traces.map(point => (spot(body, point, scale), pen_radius + 0.5))
+}
+
 pub fn draw(study: Study, scale: F64) -> Html {
   body = study.track.body
-  weights = body.weights.map(weight => dot("weight", spot(body, weight.at, scale), 6.0))
+  weights = body.weights.map(weight => dot("weight", spot(body, weight.at, scale), weight_radius))
   rims = body.holes.map(hole => rim(body, hole, scale))
   "{plate(body, scale)}{weights}{pens(study, scale)}{balance_mark()}{rims}"
 }

@@ -50,8 +50,8 @@ fn subtitle(exhibit: Exhibit) -> Text {
 fn legend() -> Html {
   var entries: List<(Html, Text)> = [
     (figure.balance_mark(), "balance point"),
-    (figure.dot("weight", vec2(0.0, 0.0), 6.0), "hidden weight"),
-    (figure.dot("pen {figure.ink(0)}", vec2(0.0, 0.0), 3.5), "traced point"),
+    (figure.dot("weight", vec2(0.0, 0.0), figure.weight_radius), "hidden weight"),
+    (figure.dot("pen {figure.ink(0)}", vec2(0.0, 0.0), figure.pen_radius), "traced point"),
     (stroke("ghost"), "starting position"),
   ]
 

@@ -1,15 +1,29 @@
 // Draws a shape upright, with its resting edges colored and numbered.
 import markup
 import vectors { vec2 }
+import ./body { Body }
+import ./clutter { Clutter }
 import ./exhibit { Study }
 import ./figure { on_screen, spot }
 import ./geometry { Vector }
-import ./rests { Rest }
+import ./rests { Class, Rest }
 import ./svg { label, pair }
 
 pub const width = 200.0
 pub const height = 160.0
-const border = 22.0  // Room for the numbers.
+const border = 22.0        // Room for the numbers.
+const clutter_reach = 200  // From the balance point, which may be at one side, to beyond the other.
+
+// In pixels. The distances are from an edge to the middle of its color or its number.
+const color_radius = 2.0  // Half of the style sheet's stroke.
+const color_distance = 3.5
+const number_distance = 14.0
+const digit_width = 6.5
+const digit_height = 8.0
+
+// The room that's kept around a mark or a color: enough for a color whose middle is just outside
+// it, wherever that is in its pixel.
+const clearance = color_radius + 0.75
 
 pub fn draw(study: Study) -> Html {
   body = study.track.body
@@ -23,29 +37,66 @@ pub fn draw(study: Study) -> Html {
   scale = min((width - 2.0 * border) / size.x, (height - 2.0 * border) / size.y)
   center = (vec2(width, height) - (low + high) * scale) / 2.0
 
-  // The safest come first, so that theirs are the numbers that get room.
-  rests = study.rests.sorted_by(rest => -rest.lift)
-  edges = rests.reversed().map(rest => {
-    (from, to) = body.outline.edge(rest.edge)
-    figure.line("edge {rest.class.name}", spot(body, from, scale), spot(body, to, scale))
-  })
+  var clutter = Clutter(clutter_reach)
+  for (at, radius) in figure.marks(study, scale) { clutter.add(at, radius + clearance) }
 
-  shape = figure.draw(study, scale)
-  "<g transform='translate({pair(center)})'>\n{shape}{edges}{numbers(study, rests, scale)}</g>\n"
+  // The safest come first, so that theirs are the numbers that get room.
+  sides = study.rests.sorted_by(rest => -rest.lift).map(rest => Side(rest, body, scale))
+  edges = colors(sides, edit clutter)
+  labels = numbers(sides, clutter)
+
+  // The figure is on top, since a long color may pass a mark on its way.
+  "<g transform='translate({pair(center)})'>\n{labels}{edges}{figure.draw(study, scale)}</g>\n"
 }
 
-// Leaves out a number that would run into an earlier one.
-fn numbers(study: Study, rests: [Rest], scale: F64) -> List<Html> {
-  body = study.track.body
+// A resting edge, in pixels. `outward` is one pixel long.
+data Side { rest: Rest, from: Vector, to: Vector, outward: Vector }
+
+fn Side.new(rest: Rest, body: Body, scale: F64) -> Side {
+  (from, to) = body.outline.edge(rest.edge)
+  along = from.toward(to) / from.toward(to).length()
+  outward = on_screen(vec2(along.y, -along.x), 1.0)
+  Side { rest, from: spot(body, from, scale), to: spot(body, to, scale), outward }
+}
+
+fn Side.middle(self) -> Vector { @from.mix(@to, 0.5) }
+
+// Each color is outside the outline, where there are no holes. A short one could be lost under a
+// mark or another class's color, so it stands further out if one of those is at its middle.
+fn colors(sides: [Side], edit clutter: Clutter) -> List<Html> {
+  var lines = List<Html>()
+  for class in Class.all {
+    moved = sides.filter(side => side.rest.class == class).map(side => {
+      nearest = side.middle() + side.outward * color_distance
+      shift = clutter.find_room(nearest, side.outward / 2.0, vec2(0.0, 0.0)) - side.middle()
+      Side { ..side, from: side.from + shift, to: side.to + shift }
+    })
+
+    for side in moved {
+      for point in [side.from, side.middle(), side.to] {
+        clutter.add(point, color_radius + clearance)
+      }
+
+      lines.push(figure.line("edge {class.name}", side.from, side.to))
+    }
+  }
+
+  lines.reversed()
+}
+
+// Each number is wholly beyond its edge's color, and clear of the marks. One that would run into an
+// earlier one is left out.
+fn numbers(sides: [Side], clutter: Clutter) -> List<Html> {
   var labels = List<Html>(), taken = List<Vector>()
-  for rest in rests {
-    (from, to) = body.outline.edge(rest.edge)
-    along = from.toward(to) / from.toward(to).length()
-    middle = spot(body, from, scale).mix(spot(body, to, scale), 0.5)
-    at = middle + on_screen(vec2(along.y, -along.x), 14.0)
-    if taken.any(other => (other - at).length() < 26.0) { continue }
-    taken.push(at)
-    labels.push(label("number {rest.class.name}", at.x, at.y + 4.0, "{rest.edge + 1}"))
+  for side in sides {
+    usual = side.middle() + side.outward * number_distance
+    if taken.any(other => (other - usual).length() < 26.0) { continue }
+    taken.push(usual)
+    text = "{side.rest.edge + 1}"
+    half = vec2(digit_width * F64(text.size), digit_height) / 2.0
+    distance = max(number_distance, color_distance + clearance + half.dot(side.outward.abs()))
+    at = clutter.find_room(side.middle() + side.outward * distance, side.outward, half)
+    labels.push(label("number {side.rest.class.name}", at.x, at.y + 4.0, text))
   }
 
   labels
