@@ -8,6 +8,12 @@ test "each roll has a stage, with its outcome in words" {
   expect svg.contains("From a tilt of 45°, it balances on corner 2")
 }
 
+test "a fall that ends in a balance is in the picture too" {
+  expect picture_of("slope 60\nshape Triangle\nwheel 500 3\ntilt 100").contains(
+    "it balances on corner 3 at 120° after 0.15 s, 55.8 mm to the right, until anything touches it."
+  )
+}
+
 test "each stage has the stops, and a roll's first hit is under its outcome" {
   domino = "shape Domino\noutline 0,0 20,0 20,100 0,100\ntilt 15 -20"
   svg = picture_of("ledge 200\nstart 140\nstop right\n{domino}")

@@ -153,3 +153,29 @@ test "a toy has 361 corners, and stands on its first edge" {
 
     """
 }
+
+test "a shape that falls before it balances has its fall told" {
+  text = """
+    slope 60
+    ledge 2000
+    start 500
+
+    shape Triangle
+      wheel 500 3
+      tilt 100 120
+    """
+
+  expect report_on(text) == """
+    How odd shapes roll
+    A ledge of 2000 mm that falls 60° to the right.
+
+    Triangle
+      3 corners, with the balance point at 0,0.
+      2 resting places:
+        edge  from   to                  tilt  class        height      lift
+        3-1   0,250  216.51,-125  -120° to 0°  delicate  125.00 mm  <0.01 mm
+      From a tilt of 100°: balances on corner 3 at 120° after 0.15 s, 55.8 mm to the right, until anything touches it.
+      From a tilt of 120°: balances on corner 3, until anything touches it.
+
+    """
+}
