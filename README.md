@@ -81,7 +81,10 @@ differently on each edge.
 
 A roll ends when the shape rests on an edge, balances on a corner, leans on a stop or reaches an end
 that has none, or when the time is up. Its energy is charted as the height that it could lift the
-shape.
+shape. A shape that has turned by a thousandth of a radian before it balances has its fall told, as
+for a rest:
+
+    From a tilt of 100°: balances on corner 3 at 120° after 0.15 s, 55.8 mm to the right, until anything touches it.
 
 A **stop** is a flat wall, square to the ledge and taller than any shape. A shape that hits one keeps
 its corner on the ledge, and turns back at the bounce times its rate of turning. It **leans** once
@@ -164,7 +167,8 @@ Only tested:
 - That the default count of corners is close to the curve, and the slopes that a wheel can rest on.
 - That a scene and its mirror image get mirrored answers.
 - Reading a scene (including finding an outline's corners and direction), and the report. Its table
-  is read back, and a shape that's started from a tilt in it has to lie still.
+  is read back, and a shape that's started from a tilt in it has to lie still. Each
+  outcome's line is read back too, and has to tell of any visible motion.
 - The picture. test/picture.py plays the SVG, and checks at and between its frames that no shape
   slips, sinks, floats, enters or overtops a stop, or gets higher than it began, and that each trail
   ends at its point. It also checks that each roll is the report's, with the same shape, start, end,

@@ -120,17 +120,20 @@ pub fn start(run: Run) -> Text { "a tilt of {number(run.tilt, 6)}°" }
 pub fn outcome(run: Run, track: Track) -> Text {
   last = run.roll.last()
   time = "{last.time.to_fixed(2)} s"
+  corner = last.corner + 1
+  warning = if run.roll.outcome == :balances { ", until anything touches it" } else { "" }
   verdict = match run.roll.outcome {
     :rests(edge) if not run.roll.has_moved(track) => return "stays at rest on edge {edge + 1}."
     :rests(edge) => "rests on edge {edge + 1} at {tilt(track.tilt_on(edge))} after {time}"
     :leans(side) if not run.roll.has_moved(track) => return "stays leaning on the {side.name} stop."
     :leans(side) => "leans on the {side.name} stop at {tilt(last.tilt(track))} after {time}"
-    :balances => return "balances on corner {last.corner + 1}, until anything touches it."
+    :balances if not run.roll.has_moved(track) => return "balances on corner {corner}{warning}."
+    :balances => "balances on corner {corner} at {tilt(last.tilt(track))} after {time}"
     :reaches_end(way) => "reaches the {way.name} end after {time}"
     :still_moving => "is still moving after {time}"
   }
 
-  "{verdict}, {travel(run, track)}{rocking(run, track)}."
+  "{verdict}, {travel(run, track)}{rocking(run, track)}{warning}."
 }
 
 // It's none if the shape hit no stop, or never moved visibly.
