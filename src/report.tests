@@ -179,3 +179,28 @@ test "a shape that falls before it balances has its fall told" {
 
     """
 }
+
+test "a shape may be just 1 mm wide" {
+  text = """
+    ledge 10
+
+    shape Chip
+      outline 0,0 1,0 1,0.5 0,0.5
+    """
+
+  expect report_on(text) == """
+    How odd shapes roll
+    A level ledge of 10 mm.
+
+    Chip
+      4 corners, with the balance point at 0.5,0.25.
+      4 resting places:
+        edge  from   to     tilt  class   height     lift
+        1     0,0    1,0      0°  firm   0.25 mm  0.31 mm
+        2     1,0    1,0.5   90°  firm   0.50 mm  0.06 mm
+        3     1,0.5  0,0.5  180°  firm   0.25 mm  0.31 mm
+        4     0,0.5  0,0    -90°  firm   0.50 mm  0.06 mm
+      From a tilt of 0°: stays at rest on edge 1.
+
+    """
+}

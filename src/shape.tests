@@ -94,3 +94,10 @@ test "a hole may touch the outline, but one that cuts through it would leave a d
 test "a hole that also cuts through the outline is still said to overlap" {
   expect mistake("wheel 8\nhole 2 at 0,0\nhole 6 at 3,0") == "4: the hole overlaps the one at 0,0"
 }
+
+const too_small = "is too small: it has to be at least 1 mm wide or high"
+
+test "a speck is too small" {
+  corners = "0,0 0.000004,0 0.000006,0.000003 0.000004,0.000006 0,0.000006 -0.000002,0.000003"
+  expect mistake("outline {corners}\ntilt 10") == "2: the outline {too_small}"
+}
