@@ -1,3 +1,4 @@
+import ./geometry { Point, to_mm }
 import ./samples { at, block, drilled }
 import ./words { Mistake, read_lines }
 
@@ -100,4 +101,48 @@ const too_small = "is too small: it has to be at least 1 mm wide or high"
 test "a speck is too small" {
   corners = "0,0 0.000004,0 0.000006,0.000003 0.000004,0.000006 0,0.000006 -0.000002,0.000003"
   expect mistake("outline {corners}\ntilt 10") == "2: the outline {too_small}"
+}
+
+// In nanometers. The sizes that are tried are on both sides of a millimeter.
+type Offset = Int where -1_000_000_000 <= it <= 1_000_000_000
+type Shortfall = Int where 1 <= it <= 900_000
+
+fn sizes(shortfall: Shortfall) -> List<Int> {
+  [1_000_000 - shortfall, 1_000_000, 1_000_000 + shortfall]
+}
+
+// No two of this diamond's corners show both its width and its height.
+test "an outline is too small just if it's under 1 mm both wide and high, wherever it's drawn" (
+  shortfall: Shortfall,
+  x: Offset,
+  y: Offset,
+) {
+  (width, height) = (each(sizes(shortfall)), each(sizes(shortfall)))
+  corners = [(width / 2, 0), (width, height / 2), (width / 2, height), (0, height / 2)]
+  lines = corners.map(((across, up)) => "outline {Point { x: x + across, y: y + up }}")
+  is_small = width < 1_000_000 and height < 1_000_000
+  expect mistake("mass 5\n{lines.join("\n")}")
+    == if is_small { "3: the outline {too_small}" } else { "none" }
+}
+
+// With three corners, each is drawn well under the sizes on its line.
+test "a wheel, an egg or a toy goes by the sizes on its line" (shortfall: Shortfall) {
+  size = to_mm(each(sizes(shortfall)))
+  (keyword, values) = each(
+    ("wheel", "{size}"),
+    ("egg", "{size} 0.09"),
+    ("egg", "0.09 {size}"),
+    ("toy", "0.09 {size}"),
+  )
+
+  expect mistake("{keyword} {values} {each("", "3")}")
+    == if size < 1.0 { "2: the {keyword} {too_small}" } else { "none" }
+}
+
+test "any other mistake in a small outline comes first" {
+  expect mistake("outline 0,0 .4,0 .4,.4\noutline .2,.15 0,.4")
+    == "3: the outline has a dent or crosses itself at 0.2,0.15"
+  expect mistake("outline 0,0 .4,0") == "2: the outline needs three corners that aren't in a line"
+  expect mistake("toy .6 .6") == "2: a toy has to be taller than it is wide"
+  expect mistake("wheel .8 2") == "2: the corners have to be a whole number, and at least 3"
 }
