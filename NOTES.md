@@ -52,6 +52,8 @@
   on the level it balances from a tilt of 90 but falls from 30.
 - A repeated point, or one along a straight edge, isn't a corner and gets no number. But rounding
   can move such a point off the edge, and it may then be refused as a dent.
+- That a shape is too small is said after any other mistake in its outline, and before one in a
+  weight or a hole. The message names the outline's first line.
 - A weight has to be inside its outline or on it, but a traced point may be anywhere.
 - A toy always has an odd number of corners, so an even number is raised by one.
 - A curve that's too thin to keep its corners apart is refused, whether or not the scene gives their

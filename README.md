@@ -63,6 +63,9 @@ A hole takes away the mass that it covers, and a weight or a traced point may be
 another hole or the outline. It can't overlap a hole, or cut through the outline, which would leave a
 dent.
 
+A shape has to be at least 1 mm wide or high, as it's drawn. A wheel, an egg or a toy goes by the
+sizes on its line, so `wheel 1` is allowed.
+
 Numbers are read to six decimal places, and can be up to a million either way. An outline of 100,000
 corners takes about a second, and so do 200,000 holes. Each hole is checked against each edge, so
 10,000 holes in such an outline take about ten. The picture grows with the corners, the holes and
@@ -166,9 +169,9 @@ Only tested:
 - Lifts and heights, against generated shapes that are laid down edge by edge.
 - That the default count of corners is close to the curve, and the slopes that a wheel can rest on.
 - That a scene and its mirror image get mirrored answers.
-- Reading a scene (including finding an outline's corners and direction), and the report. Its table
-  is read back, and a shape that's started from a tilt in it has to lie still. Each
-  outcome's line is read back too, and has to tell of any visible motion.
+- Reading a scene (including finding an outline's corners and direction, and refusing one that's
+  too small), and the report. Its table is read back, and a shape that's started from a tilt in it
+  has to lie still. Each outcome's line is read back too, and has to tell of any visible motion.
 - The picture. test/picture.py plays the SVG, and checks at and between its frames that no shape
   slips, sinks, floats, enters or overtops a stop, or gets higher than it began, and that each trail
   ends at its point. It also checks that each roll is the report's, with the same shape, start, end,

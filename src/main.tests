@@ -114,6 +114,16 @@ test "a mistake about a hole is a mistake in the scene" with scenarios {
   })
 }
 
+test "a speck is a mistake in the scene" with scenarios {
+  with_tool(() => {
+    corners = "0,0 0.000004,0 0.000006,0.000003 0.000004,0.000006 0,0.000006 -0.000002,0.000003"
+    write_file("speck", "slope 40\nledge 1000\n\nshape Speck\n  outline {corners}\n  tilt 10\n")
+    expect run_command("speck out.svg")
+      == refusal(1, "speck:5: the outline is too small: it has to be at least 1 mm wide or high")
+    expect read_file("out.svg") is none
+  })
+}
+
 test "the picture never replaces the scene" with scenarios {
   with_tool(() => {
     expect run_command("square ./square")

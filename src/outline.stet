@@ -1,5 +1,5 @@
 // Outlines with no dents. Edge i runs from corner i to the next corner, counterclockwise.
-import ./geometry { Point, forward, leftward, next, previous }
+import ./geometry { Point, forward, leftward, next, previous, to_mm }
 
 pub type Outline { pub readonly corners: List<Point> }
   claim @corners.size >= 3
@@ -156,6 +156,13 @@ pub fn Outline.perimeter(self) -> F64 {
   }
 
   total
+}
+
+// From the least of the corners' coordinates to the greatest, in millimeters.
+pub fn Outline.extent(self, coordinate: fn(Point) -> Int) -> F64 {
+  values = @corners.map(corner => coordinate(corner))
+  (some(least), some(greatest)) = (values.min(), values.max()) else panic("an outline has corners")
+  to_mm(greatest - least)
 }
 
 // What `of_corners` checks. The rest of this file proves that it's enough.

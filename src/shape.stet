@@ -9,6 +9,7 @@ import ./words { Line, refuse_repeats }
 
 const default_grams = 100.0
 const default_corners = 360  // A toy gets one more, since its count is odd.
+const least_size = 1.0       // In millimeters. A speck would roll for millions of turns.
 
 pub data Shape {
   line: Int,
@@ -42,6 +43,7 @@ pub fn read(heading: Line, lines: [Line]) -> Shape {
   }
 
   outline = read_outline(drawing)
+  refuse_speck(drawing[0], outline)
   weights = lines.filter(line => line.keyword == "weight").map(line => read_weight(line, outline))
   holes = read_holes(lines.filter(line => line.keyword == "hole"), outline)
   body = Body(outline, grams, weights, holes)
@@ -96,6 +98,22 @@ fn read_corners(line: Line, position: Int) -> CornerCount {
   }
 
   number.to_int() else panic("a number in a scene is in range")
+}
+
+// `line` is the outline's first. A ready-made shape goes by the sizes on that line, since its
+// polygon is a little smaller.
+fn refuse_speck(line: Line, outline: Outline) {
+  sizes: List<F64> = match line.keyword {
+    "outline" => [outline.extent(corner => corner.x), outline.extent(corner => corner.y)]
+    "wheel" => [line.to_positive(line.values[0])]
+    else => line.values[..2].map(word => line.to_positive(word))
+  }
+
+  if sizes.all(size => size < least_size) {
+    fail line.mistake(
+      "the {line.keyword} is too small: it has to be at least {least_size} mm wide or high"
+    )
+  }
 }
 
 fn read_weight(line: Line, outline: Outline) -> Weight {

@@ -29,6 +29,7 @@ CASES = {
     "an outline": ("", BOWL, 0, "200000 corners"),
     "a late dent": ("", [*BOWL, "outline 0,9000"], 1, "crosses itself at 0,9000"),
     "an outline given twice": ("", BOWL + BOWL, 1, "crosses itself"),
+    "the smallest wheel": ("slope 40\nledge 1000", ["wheel 1"], 0, "360 corners"),
     "weights": ("", [SQUARE, *["weight 1 at 10,10"] * MANY], 0, "point at 10,10."),
     "a row of holes": ("", [SHEET, *ROW], 0, "200,000 holes"),
     "a column of holes": ("", [SHEET, *COLUMN], 0, "200,000 holes"),
