@@ -68,8 +68,8 @@
 - "Having rocked" counts the times that a shape turned back by a degree or more, from a stop too.
 - A file that has something in it, but can't be read, isn't taken for a picture. A link counts as the
   file that it leads to. A mistake in the scene is said before a refusal to overwrite.
-- A picture can be sent to /dev/stdout or /dev/stderr, or to their names in /dev/fd and /proc/self/fd,
-  even if the shell is adding that stream to a file.
+- A picture can be sent to /dev/stdout or /dev/stderr, or to their names in /dev/fd and
+  /proc/self/fd, even if the shell is adding that stream to a file.
 - In a portrait, a resting edge's color and number are outside the outline. A color stands further
   out where a mark or a safer class's color would cover its middle, and a number goes beyond those.
 - The balance point's mark may cover a point that's traced there.

@@ -69,8 +69,8 @@ sizes on its line, so `wheel 1` is allowed.
 Numbers are read to six decimal places, and can be up to a million either way. An outline of 100,000
 corners takes about a second, and so do 200,000 holes. Each hole is checked against each edge, so
 10,000 holes in such an outline take about ten. The picture grows with the corners, the holes and
-the motion in it, and has no limit: the examples are under two megabytes, but an hour of rocking can be
-over a hundred.
+the motion in it, and has no limit: the examples are under two megabytes, but an hour of rocking can
+be over a hundred.
 
 ## The results
 
@@ -109,8 +109,9 @@ picture are only tested, as is the rest of the second list below.
 Proved:
 - **No file destroyed.** Nothing is written but to a standard stream, or to a path that this run has
   found to be missing, empty, no ordinary file, or a file that begins with `<svg`. Another program
-  could still change that file between the look and the save. That an old picture is replaced, and
-  the message and exit code for any other file, are only tested.
+  could still change that file between the look and the save. Which names are standard streams,
+  that an old picture is replaced, and the message and exit code for any other file, are only
+  tested.
 - **No dents.** An outline that's rolled is convex.
 - **Holes.** Every hole in a shape that's rolled is within the outline, and no two overlap. Both are
   judged exactly, and touching is allowed. If holes do overlap, the first that overlaps an earlier
