@@ -1,9 +1,7 @@
 # Notes
 
 ## Open questions
-1. Should a hole be allowed to cut through the outline? The ticket on holes doesn't list that as a
-   mistake, so long as the center is inside. But it would leave a dent, and might drill away a corner
-   that the shape then rolled on. Rule 6 forbids that, so for now such a hole is refused.
+None.
 
 ## Rules that must always hold
 1. A shape never slips: the corner that it stands on stays put, and the next one lands exactly an
