@@ -1,8 +1,7 @@
-import ./exhibit { Exhibit }
-import ./scene
+import ./scenes { study_of }
 
 fn charts_of(tilt: Int) -> Text {
-  study = Exhibit(scene.read("shape Brick\noutline 0,0 60,0 60,20 0,20\ntilt {tilt}")).studies[0]
+  study = study_of("shape Brick\noutline 0,0 60,0 60,20 0,20\ntilt {tilt}")
   draw(study.track, study.runs[0].roll, Timeline { seconds: 1.0 }).into_text()
 }
 

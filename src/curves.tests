@@ -1,19 +1,20 @@
 // A wheel, an egg or a toy is rolled as a polygon. These tests ask how well that stands for its
 // curve.
-import ./exhibit { Exhibit, Study }
+import ./exhibit { Study }
 import ./generated { Millimeters }
 import ./scene
+import ./scenes { study_of }
 
 type Hundredths = Int where 51 <= it <= 8900
 type Corners = Int where 3 <= it <= 1000
 
-fn study_of(slope: F64, form: Str) -> Study {
-  Exhibit(scene.read("slope {slope}\ntime 0.2\nshape Thing\n{form}")).studies[0]
+fn study_on(slope: F64, form: Str) -> Study {
+  study_of("slope {slope}\ntime 0.2\nshape Thing\n{form}")
 }
 
 test "a wheel rolls down any slope of over half a degree" (size: Millimeters, slope: Hundredths) {
   downhill = each(1.0, -1.0)
-  study = study_of(downhill * F64(slope) / 100.0, "wheel {size}")
+  study = study_on(downhill * F64(slope) / 100.0, "wheel {size}")
   roll = study.runs[0].roll
   expect study.rests.is_empty() and roll.outcome is :still_moving | :reaches_end(_)
   expect downhill * (roll.last().tilt(study.track) - roll.first().tilt(study.track)) > 0.0
@@ -29,6 +30,6 @@ test "a ready-made shape is nearly as long as its curve" (size: Millimeters, ext
 
 test "a wheel of N corners can rest on slopes up to 180/N degrees" (corners: Corners) {
   (form, limit) = ("wheel 1000 {corners}", 180.0 / F64(corners))
-  expect study_of(0.99 * limit, form).rests.size == corners
-  expect study_of(1.01 * limit, form).rests.is_empty()
+  expect study_on(0.99 * limit, form).rests.size == corners
+  expect study_on(1.01 * limit, form).rests.is_empty()
 }

@@ -1,12 +1,12 @@
-const square = "shape Square\noutline 0,0 10,0 10,10 0,10\n"
+import ./scenes { exhibit_of, square, study_of }
 
 test "a shape is rolled from each of its tilts" {
-  study = Exhibit(scene.read("{square}tilt 10 80 -100 999945")).studies[0]
+  study = study_of("{square}tilt 10 80 -100 999945")
   expect study.runs.map(run => run.roll.outcome) == [:rests(0), :rests(1), :rests(3), :balances]
   expect study.rests.size == 4
 }
 
-expect Exhibit(scene.read("start 500\n{square}")) fails Mistake {
+expect exhibit_of("start 500\n{square}") fails Mistake {
   line: 2,
   message: "at a tilt of 0°, Square would start off the end of the ledge",
 }
@@ -14,13 +14,13 @@ expect Exhibit(scene.read("start 500\n{square}")) fails Mistake {
 // This square is on the brink at a tilt of 36.8699°, and topples from any more.
 test "only a tilt that the table could have given is taken to mean a resting place" {
   shape = "slope 45\nshape Square\noutline 0,0 40,30 10,70 -30,40\ntilt 36.87 -323.13 36.871 36.88"
-  runs = Exhibit(scene.read(shape)).studies[0].runs
+  runs = study_of(shape).runs
   expect runs.map(run => run.roll.outcome == :rests(0)) == [true, true, false, false]
   expect runs[2].roll.first().lean.to_degrees().is_near(36.871 - 0.75.atan().to_degrees(), 1e-9)
 }
 
 fn refusal(text: Str) -> Text {
-  _ = Exhibit(scene.read(text)) catch e { return e.message }
+  _ = exhibit_of(text) catch e { return e.message }
   "none"
 }
 

@@ -1,9 +1,5 @@
 // Whole reports on scenes with holes, as their owner worked them out.
-import ./exhibit { Exhibit }
-import ./report
-import ./scene
-
-fn report_on(text: Str) -> Text { report.write(Exhibit(scene.read(text))) }
+import ./scenes { report_on }
 
 test "a hole moves a block's balance point" {
   text = """

@@ -1,11 +1,11 @@
 // Reads a portrait back from its SVG, and checks that what marks a resting edge hides nothing, and
 // is seen itself.
 import vectors { vec2 }
-import ./exhibit { Exhibit, Study }
+import ./exhibit { Study }
 import ./generated { Millimeters, Sample }
-import ./geometry { Vector, to_mm }
+import ./geometry { Vector }
 import ./portrait
-import ./scene
+import ./scenes { lines_of, study_of }
 
 // From the style sheet, in pixels. A digit's size is Arial's.
 const color_radius = 2.0
@@ -56,7 +56,7 @@ fn of_kind(elements: [Element], kinds: [Str]) -> List<Element> {
 }
 
 fn check_portrait(text: Str) {
-  study = Exhibit(scene.read("time 0.01\n{text}")).studies[0]
+  study = study_of("time 0.01\n{text}")
   sources = portrait.draw(study).into_text().split('<').map(source => "{source}")
   elements = List.filled_by(sources.size, layer => Element { layer, source: sources[layer] })
   (holes, marks) = (of_kind(elements, ["rim"]), of_kind(elements, ["weight", "pen", "balance"]))
@@ -128,15 +128,10 @@ fn traces_of(reaches: [(Reach, Reach)], width: Int, height: Int) -> Text {
 }
 
 test "a generated shape's portrait hides nothing" (sample: Sample, reaches: List<(Reach, Reach)>) {
-  body = sample.track().body
-  corners = body.outline.corners.map(corner => "{corner}")
-  weights = body.weights.map(weight => "weight {weight.grams} at {weight.at}")
-  holes = body.holes.map(hole => "hole {to_mm(hole.diameter)} at {hole.center}")
   check_portrait("""
     slope {sample.slope / each(1, 100)}
     shape Sample
-    outline {corners.join(" ")}
-    {(weights + holes).join("\n")}
+    {lines_of(sample.track().body)}
     {traces_of(reaches, sample.width, sample.height)}
     """)
 }

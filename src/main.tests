@@ -3,8 +3,8 @@ import file_details
 import server/scenarios {
   CommandResult, check_all_or_nothing, read_file, read_file_bytes, run_command, write_file,
 }
+import ./scenes { square }
 
-const square = "shape Square\noutline 0,0 10,0 10,10 0,10\n"
 const dented = "shape Flag\noutline 0,0 4,0 4,4 2,1 0,4\n"
 const too_bouncy = "stop right 1.5\n\nshape Wheel\n  wheel 70\n"
 

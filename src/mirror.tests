@@ -2,11 +2,11 @@
 // only one side: at one end of the ledge, or while rolling one way.
 import ./exhibit { Exhibit, Study }
 import ./generated { Drag, Pen, Percent, Sample, Tilt, on_ledge }
-import ./geometry { Point, to_mm }
 import ./pose { Way }
 import ./rolling { Outcome }
 import ./samples { block, plain }
 import ./scene
+import ./scenes { lines_of }
 import ./stops { Stops }
 import ./track { Track }
 
@@ -20,14 +20,8 @@ data Setup {
   stops: Stops = Stops {},
 }
 
-fn flipped(point: Point, sign: Int) -> Point { Point { x: sign * point.x, y: point.y } }
-
 // A sign of -1 gives the mirror image. It's none if the scene is refused.
 fn Setup.study(self, sign: Int) -> Study? {
-  body = @track.body
-  corners = body.outline.corners.map(corner => "{flipped(corner, sign)}")
-  weights = body.weights.map(weight => "weight {weight.grams} at {flipped(weight.at, sign)}")
-  holes = body.holes.map(hole => "hole {to_mm(hole.diameter)} at {flipped(hole.center, sign)}")
   walls = Way.all.filter_map(side => {
     "stop {(if sign < 0 { side.opposite() } else { side }).name} {try @stops.bounce(side)}"
   })
@@ -40,12 +34,11 @@ fn Setup.study(self, sign: Int) -> Study? {
     time 1
     {walls.join("\n")}
     shape Sample
-    outline {corners.join(" ")}
-    {weights.join("\n")}
-    {holes.join("\n")}
+    {lines_of(@track.body, sign)}
     tilt {sign * @tilt}
     """
 
+  // Only a start may be refused, so a mistake in reading the scene isn't caught.
   read = scene.read(text)
   exhibit = Exhibit(read) catch _ { return none }
   exhibit.studies[0]

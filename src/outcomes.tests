@@ -1,8 +1,7 @@
 // However a roll ends, its line has to tell of any motion that could be seen.
-import ./exhibit { Exhibit }
 import ./generated { Drag, Incline, Tilt, on_ledge }
 import ./report
-import ./scene
+import ./scenes { study_of }
 
 // The number just before `unit`, where that first comes.
 fn number_before(line: Str, unit: Str) -> F64? {
@@ -11,7 +10,7 @@ fn number_before(line: Str, unit: Str) -> F64? {
 }
 
 fn check_line(text: Str) {
-  study = Exhibit(scene.read(text)).studies[0]
+  study = study_of(text)
   (track, roll) = (study.track, study.runs[0].roll)
   line = report.outcome(study.runs[0], track)
   expect line.ends_with(", until anything touches it.") == (roll.outcome == :balances)

@@ -1,6 +1,6 @@
-import ./scene
+import ./scenes { exhibit_of }
 
-fn picture_of(text: Str) -> Text { draw(Exhibit(scene.read(text))) }
+fn picture_of(text: Str) -> Text { draw(exhibit_of(text)) }
 
 test "each roll has a stage, with its outcome in words" {
   svg = picture_of("shape Square\nwheel 40 4\ntilt 0 45\nshape Wheel\nwheel 40")

@@ -1,7 +1,6 @@
-import ./exhibit { Exhibit }
-import ./scene
+import ./scenes { study_of }
 
-fn portrait_of(text: Str) -> Text { draw(Exhibit(scene.read(text)).studies[0]).into_text() }
+fn portrait_of(text: Str) -> Text { draw(study_of(text)).into_text() }
 
 test "only the resting edges are colored and numbered" {
   svg = portrait_of("slope 20\nshape Brick\noutline 0,0 60,0 60,20 0,20")

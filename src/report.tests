@@ -1,6 +1,4 @@
-import ./scene
-
-fn report_on(text: Str) -> Text { write(Exhibit(scene.read(text))) }
+import ./scenes { report_on }
 
 test "lists the resting places, and each outcome" {
   expect report_on("drag 0.5\nshape Brick\noutline 0,0 60,0 60,20 0,20\ntilt 0 -30 80") == """

@@ -1,9 +1,8 @@
 // Reads the table of resting places back as a user would, and holds the program to what it says.
 import ./exhibit { Exhibit, Study }
 import ./generated { Incline, Millimeters, Sample }
-import ./geometry { to_mm }
 import ./report
-import ./scene
+import ./scenes { exhibit_of, lines_of, study_of }
 
 // An edge, numbered from 0, and the tilt that's printed for it.
 data Entry { edge: Int, tilt: F64 }
@@ -35,16 +34,10 @@ fn rows_of(exhibit: Exhibit) -> List<Row> {
 // The lines of a shape follow this.
 fn ledge_of(slope: Int) -> Text { "slope {slope}\ntime 0.01\nshape Thing\n" }
 
-fn scene_of(sample: Sample) -> Text {
-  body = sample.track().body
-  corners = body.outline.corners.map(corner => "{corner}")
-  weights = body.weights.map(weight => "weight {weight.grams} at {weight.at}")
-  holes = body.holes.map(hole => "hole {to_mm(hole.diameter)} at {hole.center}")
-  "{ledge_of(sample.slope)}outline {corners.join(" ")}\n{(weights + holes).join("\n")}"
-}
+fn scene_of(sample: Sample) -> Text { ledge_of(sample.slope) + lines_of(sample.track().body) }
 
 fn check_table(text: Str) {
-  exhibit = Exhibit(scene.read(text))
+  exhibit = exhibit_of(text)
   rows = rows_of(exhibit)
   check_rows(rows, exhibit.studies[0])
   check_starts(rows, text)
@@ -77,7 +70,7 @@ fn check_starts(rows: [Row], text: Str) {
   entries = rows.flat_map(row => [row.first, row.last])
   if entries.is_empty() { return }
   tilts = entries.map(entry => "{entry.tilt}")
-  runs = Exhibit(scene.read("{text}\ntilt {tilts.join(" ")}")).studies[0].runs
+  runs = study_of("{text}\ntilt {tilts.join(" ")}").runs
   for index, entry in entries {
     expect runs[index].roll.outcome == :rests(entry.edge) and runs[index].roll.last().time == 0.0
   }

@@ -1,4 +1,4 @@
-const square = "shape Square\noutline 0,0 10,0 10,10 0,10\n"
+import ./scenes { square }
 
 fn mistake(text: Str) -> Text {
   _ = read(text) catch e { return "{e.line else 0}: {e.message}" }

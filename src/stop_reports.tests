@@ -1,9 +1,5 @@
 // Whole reports on scenes with stops, as their owner worked them out.
-import ./exhibit { Exhibit }
-import ./report
-import ./scene
-
-fn report_on(text: Str) -> Text { report.write(Exhibit(scene.read(text))) }
+import ./scenes { report_on, study_of }
 
 test "a wheel that doesn't bounce leans as soon as it hits" {
   text = """
@@ -194,6 +190,6 @@ test "an end with no stop is reached as ever" {
 
 test "a hit that's too small to see isn't reported" {
   text = "slope 55\nledge 100\nstart 79.99\nstop right\nshape Block\noutline 0,0 40,0 40,40 0,40"
-  expect Exhibit(scene.read(text)).studies[0].runs[0].roll.first_hit is not none
+  expect study_of(text).runs[0].roll.first_hit is not none
   expect report_on(text).ends_with("From a tilt of 0°: stays leaning on the right stop.\n")
 }
