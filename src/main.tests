@@ -124,6 +124,39 @@ test "a speck is a mistake in the scene" with scenarios {
   })
 }
 
+test "a mistake in the scene is named with its file and line" with scenarios {
+  (text, message) = each(
+    (
+      "shape Flag\n  outline 0,0 40,0 40,40\n  outline 20,15 0,40\n",
+      "3: the outline has a dent or crosses itself at 20,15",
+    ),
+    (
+      "shape Wheel\n  wheel 70\n  hole 20 at 0,30\n",
+      "3: the hole cuts through the outline, which would leave a dent",
+    ),
+    (
+      "shape Bead\n  weight 5 at 9,9\n  egg 0.5 0.9\n",
+      "3: the egg is too small: it has to be at least 1 mm wide or high",
+    ),
+    (
+      "ledge 200\nstart 19\n\nshape Square\n  outline 0,0 40,0 40,40 0,40\n",
+      "4: at a tilt of 0°, Square would start off the end of the ledge",
+    ),
+  )
+
+  with_tool(() => {
+    write_file("scene.txt", text)
+    expect run_command("scene.txt out.svg") == refusal(1, "scene.txt:{message}")
+  })
+}
+
+test "a picture that can't be saved is named, and there's no report" with scenarios {
+  with_tool(() => {
+    result = run_command("square nowhere/out.svg")
+    expect result.exit_code == 3 and result.stdout == "" and result.stderr.contains("nowhere")
+  })
+}
+
 test "the picture never replaces the scene" with scenarios {
   with_tool(() => {
     expect run_command("square ./square")

@@ -146,3 +146,15 @@ test "any other mistake in a small outline comes first" {
   expect mistake("toy .6 .6") == "2: a toy has to be taller than it is wide"
   expect mistake("wheel .8 2") == "2: the corners have to be a whole number, and at least 3"
 }
+
+// Each line is the one before it, with the mistake that was named put right.
+test "the mistakes on a ready-made shape's line are named in order" {
+  expect mistake("toy x 0 2 2") == "2: expected `toy WIDTH HEIGHT [CORNERS]`"
+  expect mistake("toy x 0 2") == "2: `x` isn't a number"
+  expect mistake("toy .001 0 2") == "2: `0` has to be at least 0.000001"
+  expect mistake("toy .001 .001 2") == "2: a toy has to be taller than it is wide"
+  expect mistake("toy .001 .5 2") == "2: the corners have to be a whole number, and at least 3"
+  expect mistake("toy .001 .5 5000") == "2: the toy is too small or thin to have that many corners"
+  expect mistake("toy .001 .5 5") == "2: the toy {too_small}"
+  expect mistake("toy .001 1 5") == "none"
+}

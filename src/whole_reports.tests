@@ -1,6 +1,62 @@
 // Whole reports, word for word, grouped by what they show. report.tests checks single lines.
 import ./scenes { report_on }
 
+// How a scene is read
+
+test "comments are left out, and a clockwise outline's edges are numbered counterclockwise" {
+  text = """
+    # For the east hall.
+    title Room #4 # not in the heading
+    slope -5
+
+    shape Wedge #2
+      outline 0,0 0,15 0,30 0,30 # clockwise
+      outline 40,0 0,0
+      tilt -30 100
+    """
+
+  expect report_on(text) == """
+    Room #4
+    A ledge of 360 mm that falls 5° to the left.
+
+    Wedge #2
+      3 corners, with the balance point at 13.33,10.
+      3 resting places:
+        edge  from  to       tilt  class    height      lift
+        1     0,0   40,0       0°  firm   10.00 mm  10.30 mm
+        2     40,0  0,30  143.13°  firm    8.00 mm  18.13 mm
+        3     0,30  0,0      -90°  firm   13.33 mm   4.26 mm
+      From a tilt of -30°: rests on edge 1 at 0° after 0.08 s, 6.8 mm to the right.
+      From a tilt of 100°: rests on edge 2 at 143.13° after 0.10 s, 12.9 mm to the right.
+
+    """
+}
+
+test "a shape may be just 1 mm wide" {
+  text = """
+    ledge 10
+
+    shape Chip
+      outline 0,0 1,0 1,0.5 0,0.5
+    """
+
+  expect report_on(text) == """
+    How odd shapes roll
+    A level ledge of 10 mm.
+
+    Chip
+      4 corners, with the balance point at 0.5,0.25.
+      4 resting places:
+        edge  from   to     tilt  class   height     lift
+        1     0,0    1,0      0°  firm   0.25 mm  0.31 mm
+        2     1,0    1,0.5   90°  firm   0.50 mm  0.06 mm
+        3     1,0.5  0,0.5  180°  firm   0.25 mm  0.31 mm
+        4     0,0.5  0,0    -90°  firm   0.50 mm  0.06 mm
+      From a tilt of 0°: stays at rest on edge 1.
+
+    """
+}
+
 // Resting places, and how a roll ends
 
 test "lists the resting places, and each outcome" {
@@ -19,6 +75,56 @@ test "lists the resting places, and each outcome" {
       From a tilt of 0°: stays at rest on edge 1.
       From a tilt of -30°: rests on edge 1 at 0° after 0.08 s, 9 mm to the right.
       From a tilt of 80°: rests on edge 2 at 90° after 0.71 s, 5.4 mm to the right, having rocked 7 times.
+
+    """
+}
+
+test "a square that's on the brink stays only from a tilt in the table" {
+  text = """
+    slope 45
+    ledge 400
+
+    shape Turned square
+      outline 0,0 40,30 10,70 -30,40
+      tilt 36.87 -323.13 36.88
+    """
+
+  expect report_on(text) == """
+    How odd shapes roll
+    A ledge of 400 mm that falls 45° to the right.
+
+    Turned square
+      4 corners, with the balance point at 5,35.
+      4 resting places:
+        edge  from  to                tilt  class           height     lift
+        1-4   0,0   0,0  36.87° to 306.87°  on the brink  25.00 mm  0.00 mm
+      From a tilt of 36.87°: stays at rest on edge 1.
+      From a tilt of -323.13°: stays at rest on edge 1.
+      From a tilt of 36.88°: reaches the right end after 1.50 s, 300 mm to the right.
+
+    """
+}
+
+test "a wheel is still moving when the time is up, however slowly the picture plays" {
+  text = """
+    slope 6
+    ledge 900
+    drag 2
+    time 1
+    slow 3
+
+    shape Wheel
+      wheel 80
+    """
+
+  expect report_on(text) == """
+    How odd shapes roll
+    A ledge of 900 mm that falls 6° to the right.
+
+    Wheel
+      360 corners, with the balance point at 0,0.
+      No resting place.
+      From a tilt of 0°: is still moving after 1.00 s, 192.2 mm to the right.
 
     """
 }
@@ -45,31 +151,6 @@ test "a shape that falls before it balances has its fall told" {
         3-1   0,250  216.51,-125  -120° to 0°  delicate  125.00 mm  <0.01 mm
       From a tilt of 100°: balances on corner 3 at 120° after 0.15 s, 55.8 mm to the right, until anything touches it.
       From a tilt of 120°: balances on corner 3, until anything touches it.
-
-    """
-}
-
-test "a shape may be just 1 mm wide" {
-  text = """
-    ledge 10
-
-    shape Chip
-      outline 0,0 1,0 1,0.5 0,0.5
-    """
-
-  expect report_on(text) == """
-    How odd shapes roll
-    A level ledge of 10 mm.
-
-    Chip
-      4 corners, with the balance point at 0.5,0.25.
-      4 resting places:
-        edge  from   to     tilt  class   height     lift
-        1     0,0    1,0      0°  firm   0.25 mm  0.31 mm
-        2     1,0    1,0.5   90°  firm   0.50 mm  0.06 mm
-        3     1,0.5  0,0.5  180°  firm   0.25 mm  0.31 mm
-        4     0,0.5  0,0    -90°  firm   0.50 mm  0.06 mm
-      From a tilt of 0°: stays at rest on edge 1.
 
     """
 }
