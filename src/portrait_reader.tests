@@ -1,11 +1,11 @@
 // Reads a portrait back from its SVG, and checks that what marks a resting edge hides nothing, and
-// is seen itself.
+// is seen itself. It's a helper for portrait.tests, and is kept out of that file so that it can't
+// use portrait.stet's own sizes.
 import vectors { vec2 }
 import ./exhibit { Study }
-import ./generated { Millimeters, Sample }
 import ./geometry { Vector }
 import ./portrait
-import ./scenes { lines_of, study_of }
+import ./scenes { study_of }
 
 // From the style sheet, in pixels. A digit's size is Arial's.
 const color_radius = 2.0
@@ -55,7 +55,7 @@ fn of_kind(elements: [Element], kinds: [Str]) -> List<Element> {
   elements.filter(element => kinds.has(element.kind()))
 }
 
-fn check_portrait(text: Str) {
+pub fn check_portrait(text: Str) {
   study = study_of("time 0.01\n{text}")
   sources = portrait.draw(study).into_text().split('<').map(source => "{source}")
   elements = List.filled_by(sources.size, layer => Element { layer, source: sources[layer] })
@@ -104,47 +104,4 @@ fn covers(later: Element, color: Element, spot: Vector) -> Bool {
     "edge" => later.attribute("class") != color.attribute("class") and color_gap(later, spot) < 0.0
     else => false
   }
-}
-
-test "a thin rule's portrait shows its holes and marks" {
-  check_portrait("""
-    shape Rule
-    outline 0,0 1000,0 1000,25 0,25
-    hole 20 at 100,12.5
-    hole 20 at 900,12.5
-    trace 100,12.5
-    """)
-}
-
-test "a small hole by an edge is seen" {
-  check_portrait("shape Plate\noutline 0,0 400,0 400,300 0,300\nhole 5 at 200,2.5")
-}
-
-// In percent of the way from the middle to the rim, so a traced point may be well outside.
-type Reach = Int where -150 <= it <= 150
-
-fn traces_of(reaches: [(Reach, Reach)], width: Int, height: Int) -> Text {
-  reaches.map(((x, y)) => "trace {F64(x * width) / 100.0},{F64(y * height) / 100.0}").join("\n")
-}
-
-test "a generated shape's portrait hides nothing" (sample: Sample, reaches: List<(Reach, Reach)>) {
-  check_portrait("""
-    slope {sample.slope / each(1, 100)}
-    shape Sample
-    {lines_of(sample.track().body)}
-    {traces_of(reaches, sample.width, sample.height)}
-    """)
-}
-
-// Its edges are far shorter than a mark is wide, and its numbers have up to three digits.
-test "nor does a curve's" (size: Millimeters, extra: Millimeters, reaches: List<(Reach, Reach)>) {
-  (width, height) = (2 * size, 2 * (size + extra))
-  form = each("egg {width} {height}", "egg {height} {width}", "toy {width} {height}")
-  check_portrait("shape Curve\n{form}\n{traces_of(reaches, size, size + extra)}")
-}
-
-test "nor does a wheel's, with marks and a hole at its rim" {
-  check_portrait(
-    "shape Wheel\nwheel 80\nhole 2 at -38.9,0\nweight 0.001 at 39.9,0\ntrace 0,40 0,-50"
-  )
 }
