@@ -20,19 +20,22 @@ test "a hidden weight pulls the balance point toward it" {
   expect body.spread.is_near((100.0 * (4000.0 / 12.0 + 225.0) + 300.0 * 25.0) / 400.0, 1e-9)
 }
 
-test "a lopsided plate agrees with a count of small squares" {
+test "a lopsided plate, whole or drilled, agrees with a count of its small squares" {
   outline = Outline(points([(0.0, 0.0), (40.0, 4.0), (34.0, 20.0), (12.0, 30.0), (2.0, 18.0)]))
+  holes: List<Hole> = each([], [drilled(18.0, 13.0, 15.0), drilled(10.0, 29.0, 10.0)])
   var squares = List<Vector>()
   for column in 0..400 {
     for row in 0..300 {
       middle = vec2(F64(column) + 0.5, F64(row) + 0.5) / 10.0
-      if outline.contains(Point.nearest(middle)) { squares.push(middle) }
+      is_drilled =
+        holes.any(hole => 2.0 * (middle - hole.center.mm()).length() < to_mm(hole.diameter))
+      if outline.contains(Point.nearest(middle)) and not is_drilled { squares.push(middle) }
     }
   }
 
   count = F64(squares.size)
   mean = vec2(squares.sum(square => square.x), squares.sum(square => square.y)) / count
-  body = Body(outline, 7.0, [])
+  body = Body(outline, 7.0, [], holes)
   expect (body.balance_point.mm() - mean).length() < 0.02
   expect body.spread.is_near(squares.sum(square => (square - mean).length_squared()) / count, 0.3)
 }
@@ -91,24 +94,4 @@ test "a ring balances in its hole, and has the textbook spread" {
   ring = Body(Outline(forms.wheel(70.0, 2000)), 100.0, [], [drilled(bore, 0.0, 0.0)])
   expect ring.balance_point == at(0.0, 0.0)
   expect ring.spread.is_near((70.0 * 70.0 + bore * bore) / 8.0, 0.002)
-}
-
-test "a drilled plate agrees with a count of the small squares that are left" {
-  outline = Outline(points([(0.0, 0.0), (40.0, 4.0), (34.0, 20.0), (12.0, 30.0), (2.0, 18.0)]))
-  holes = [drilled(18.0, 13.0, 15.0), drilled(10.0, 29.0, 10.0)]
-  var squares = List<Vector>()
-  for column in 0..400 {
-    for row in 0..300 {
-      middle = vec2(F64(column) + 0.5, F64(row) + 0.5) / 10.0
-      is_drilled =
-        holes.any(hole => 2.0 * (middle - hole.center.mm()).length() < to_mm(hole.diameter))
-      if outline.contains(Point.nearest(middle)) and not is_drilled { squares.push(middle) }
-    }
-  }
-
-  count = F64(squares.size)
-  mean = vec2(squares.sum(square => square.x), squares.sum(square => square.y)) / count
-  body = Body(outline, 7.0, [], holes)
-  expect (body.balance_point.mm() - mean).length() < 0.02
-  expect body.spread.is_near(squares.sum(square => (square - mean).length_squared()) / count, 0.3)
 }

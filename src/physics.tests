@@ -1,27 +1,19 @@
 // Checks the rules of rolling on generated shapes, in the room's own coordinates.
-import ./generated { Drag, Percent, Sample, Tilt, in_room, on_ledge, total_energy }
+import ./generated { Drag, Pen, Percent, Sample, Tilt, depth_of, in_room, on_ledge, total_energy }
 import ./geometry { to_mm }
+import ./pose { Way }
 import ./rests
-import ./rolling { Conditions, OffTheLedge }
+import ./rolling { Conditions, OffTheLedge, Roll }
+import ./track { Track }
 
 const slack = 2e-6  // Millimeters. An edge's length is rounded to a nanometer.
 
-test "a shape never slips, sinks, skips a corner or gains energy" (
-  sample: Sample,
-  tilt: Tilt,
-  drag: Drag,
-) {
-  track = sample.track()
+// From each pose to the next, the shape doesn't slip, sink, skip a corner or gain energy.
+fn check_poses(track: Track, rolled: Roll) {
   corners = track.body.outline.corners
-  conditions = Conditions { ledge: 2000.0, start: 1000.0, drag: drag.rate, seconds: 2.0 }
-  rolled = rolling.roll(track, conditions, F64(tilt).to_radians())
-  expect on_ledge(track, rolled.first(), track.body.balance_point).x.is_near(1000.0, slack)
-  expect rolled.first().tilt(track).is_near(F64(tilt).to_radians(), 2e-9)
-
   var before = rolled.first()
   for now in rolled.poses {
     expect now.time >= before.time
-    expect 0.0 <= to_mm(now.place) <= 2000.0
     expect corners.all(corner => on_ledge(track, now, corner).y >= -slack)
     expect total_energy(track, now) <= total_energy(track, before) + slack
 
@@ -43,14 +35,45 @@ test "a shape never slips, sinks, skips a corner or gains energy" (
       or (now.corner - before.corner).abs() == corners.size - 1
     before = now
   }
+}
+
+test "a shape never slips, sinks, skips a corner or gains energy" (
+  sample: Sample,
+  tilt: Tilt,
+  drag: Drag,
+) {
+  track = sample.track()
+  conditions = Conditions { ledge: 2000.0, start: 1000.0, drag: drag.rate, seconds: 2.0 }
+  rolled = rolling.roll(track, conditions, F64(tilt).to_radians())
+  expect on_ledge(track, rolled.first(), track.body.balance_point).x.is_near(1000.0, slack)
+  expect rolled.first().tilt(track).is_near(F64(tilt).to_radians(), 2e-9)
+  expect rolled.poses.all(now => 0.0 <= to_mm(now.place) <= 2000.0)
+  check_poses(track, rolled)
 
   if rolled.outcome is :rests(edge) {
     expect rests.find(track).any(rest => rest.edge == edge)
     (left, right) = track.body.outline.edge(edge)
-    plumb_line = in_room(track, before, track.body.balance_point).x
-    expect in_room(track, before, left).x - slack <= plumb_line
-    expect plumb_line <= in_room(track, before, right).x + slack
+    plumb_line = in_room(track, rolled.last(), track.body.balance_point).x
+    expect in_room(track, rolled.last(), left).x - slack <= plumb_line
+    expect plumb_line <= in_room(track, rolled.last(), right).x + slack
   }
+}
+
+test "between two stops, a shape never enters one, slips, sinks, skips a corner or gains energy" (
+  sample: Sample,
+  tilt: Tilt,
+  drag: Drag,
+  pen: Pen,
+) {
+  track = sample.track()
+  conditions = pen.around(track, F64(tilt).to_radians(), drag.rate, 2.0)
+  rolled = rolling.roll(track, conditions, F64(tilt).to_radians())
+  expect rolled.outcome is not :reaches_end(_)
+  for now in rolled.poses {
+    expect Way.all.all(side => depth_of(track, now, side, conditions.ledge) < slack)
+  }
+
+  check_poses(track, rolled)
 }
 
 // The claims let a roll end this way wherever the shape is still for a moment.

@@ -1,5 +1,6 @@
-// Checks the rules for stops, by looking at every corner of a shape.
-import ./generated { Drag, Pen, Percent, Sample, Tilt, depth_of, in_room, on_ledge, total_energy }
+// Checks the rules for stops, by looking at every corner of a shape. Those that hold of every pose
+// of a roll are in physics.tests.
+import ./generated { Pen, Percent, Sample, Tilt, depth_of, in_room, on_ledge }
 import ./outline { Outline }
 import ./pose { Pose }
 import ./rests
@@ -84,29 +85,6 @@ test "a body is clear of the wall until its touch, and there it's against it" (
         spot => side.sign * spot.x > gap - slack and spot.y.is_near(met.height, slack)
       )
     }
-  }
-}
-
-test "between two stops, a shape never enters one, slips, skips a corner or gains energy" (
-  sample: Sample,
-  tilt: Tilt,
-  drag: Drag,
-  pen: Pen,
-) {
-  track = sample.track()
-  corners = track.body.outline.corners
-  conditions = pen.around(track, F64(tilt).to_radians(), drag.rate, 2.0)
-  rolled = rolling.roll(track, conditions, F64(tilt).to_radians())
-  expect rolled.outcome is not :reaches_end(_)
-
-  var before = rolled.first()
-  for now in rolled.poses {
-    expect Way.all.all(side => depth_of(track, now, side, conditions.ledge) < slack)
-    expect total_energy(track, now) <= total_energy(track, before) + slack
-    stood_on = corners[before.corner]
-    expect (on_ledge(track, now, stood_on) - on_ledge(track, before, stood_on)).length() < slack
-    expect (now.corner - before.corner + 1).floor_mod(corners.size) <= 2
-    before = now
   }
 }
 
