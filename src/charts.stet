@@ -2,8 +2,8 @@
 import markup
 import vectors { vec2 }
 import ./figure
+import ./numerals { number }
 import ./pose { Pose }
-import ./report { number }
 import ./rolling { Roll }
 import ./svg { Mark, Timeline, label, pairs }
 import ./track { Track }

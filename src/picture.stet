@@ -4,6 +4,7 @@ import vectors { vec2 }
 import ./charts
 import ./exhibit { Exhibit, Run, Study }
 import ./figure
+import ./numerals { number }
 import ./portrait
 import ./report
 import ./rests { Class }
@@ -44,7 +45,7 @@ pub fn draw(exhibit: Exhibit) -> Text {
 fn subtitle(exhibit: Exhibit) -> Text {
   setting = report.setting(exhibit).join(" ")
   if exhibit.slowdown == 1.0 { return setting }
-  "{setting} Each second takes {report.number(exhibit.slowdown, 6)} s to play."
+  "{setting} Each second takes {number(exhibit.slowdown, 6)} s to play."
 }
 
 fn legend() -> Html {

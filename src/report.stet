@@ -3,6 +3,7 @@ import printf
 import unicode
 import ./exhibit { Exhibit, Run, Study }
 import ./geometry { Point, next }
+import ./numerals { number }
 import ./pose { Way }
 import ./rests { Rest, tilt_places }
 import ./track { Track }
@@ -180,6 +181,3 @@ fn extra_turns(degrees: F64) -> F64 {
 }
 
 fn point(place: Point) -> Text { "{number(place.mm().x, 2)},{number(place.mm().y, 2)}" }
-
-// Has no trailing zeros. Adding 0 turns a negative zero into a plain one.
-pub fn number(value: F64, places: Int) -> Text { (value.round_to(places) + 0.0).without_exponent() }

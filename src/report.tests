@@ -25,7 +25,6 @@ expect report_on("time 0.01\nshape Square\nwheel 80 4\ntilt 30")
   .contains("still moving after 0.01 s")
 
 expect not report_on("title A\u{1b}[2J\nshape B\u{1b}[2J\nwheel 80 4").contains("\u{1b}")
-expect number(-0.001, 2) == "0"
 
 test "a tilt that's copied from the table of resting places stays at rest" {
   expect report_on("shape Egg\negg 60 84 72").contains("  97.21°")

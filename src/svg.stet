@@ -1,7 +1,7 @@
 // Small pieces of SVG, and the clock that all of a picture's animations share.
 import markup
 import ./geometry { Vector }
-import ./report { number }
+import ./numerals { number }
 
 // The picture pauses at the start and at the end, and then plays again.
 const opening_seconds = 0.8

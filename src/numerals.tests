@@ -1,0 +1,1 @@
+expect number(-0.001, 2) == "0"
