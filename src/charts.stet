@@ -5,7 +5,7 @@ import ./figure
 import ./numerals { number }
 import ./pose { Pose }
 import ./rolling { Roll }
-import ./svg { Mark, Timeline, label, pairs }
+import ./svg { Timeline, Waypoint, label, pairs }
 import ./track { Track }
 
 pub const width = 200.0
@@ -51,13 +51,16 @@ fn chart(
 
   // A span that's too small to put in words is rounding, and is drawn flat.
   scale = plot_height / max(span, 0.01)
-  marks = List.filled_by(values.size, index => {
+  waypoints = List.filled_by(values.size, index => {
     time = roll.poses[index].time
-    Mark { time, at: vec2(width * time / roll.last().time, bottom - (values[index] - low) * scale) }
+    Waypoint {
+      time,
+      at: vec2(width * time / roll.last().time, bottom - (values[index] - low) * scale),
+    }
   })
 
   axis = figure.line("axis", vec2(0.0, bottom), vec2(width, bottom))
-  whole = pairs(svg.thinned(marks).map(mark => mark.at))
+  whole = pairs(svg.thinned(waypoints).map(waypoint => waypoint.at))
   heading = label("note", 0.0, top + 12.0, title(span))
-  "{heading}{axis}<polyline class='preview' points='{whole}'/>\n{timeline.trail("plot", marks)}"
+  "{heading}{axis}<polyline class='preview' points='{whole}'/>\n{timeline.trail("plot", waypoints)}"
 }

@@ -41,43 +41,43 @@ pub fn draw(study: Study) -> Html {
   for (at, radius) in figure.marks(study, scale) { clutter.add(at, radius + clearance) }
 
   // The safest come first, so that theirs are the numbers that get room.
-  sides = study.rests.sorted_by(rest => -rest.lift).map(rest => Side(rest, body, scale))
-  edges = colors(sides, edit clutter)
-  labels = numbers(sides, clutter)
+  edges = study.rests.sorted_by(rest => -rest.lift).map(rest => RestingEdge(rest, body, scale))
+  lines = colors(edges, edit clutter)
+  labels = numbers(edges, clutter)
 
   // The figure is on top, since a long color may pass a mark on its way.
-  "<g transform='translate({pair(center)})'>\n{labels}{edges}{figure.draw(study, scale)}</g>\n"
+  "<g transform='translate({pair(center)})'>\n{labels}{lines}{figure.draw(study, scale)}</g>\n"
 }
 
-// A resting edge, in pixels. `outward` is one pixel long.
-data Side { rest: Rest, from: Vector, to: Vector, outward: Vector }
+// In pixels. `outward` is one pixel long.
+data RestingEdge { rest: Rest, from: Vector, to: Vector, outward: Vector }
 
-fn Side.new(rest: Rest, body: Body, scale: F64) -> Side {
+fn RestingEdge.new(rest: Rest, body: Body, scale: F64) -> RestingEdge {
   (from, to) = body.outline.edge(rest.edge)
   along = from.toward(to) / from.toward(to).length()
   outward = on_screen(vec2(along.y, -along.x), 1.0)
-  Side { rest, from: spot(body, from, scale), to: spot(body, to, scale), outward }
+  RestingEdge { rest, from: spot(body, from, scale), to: spot(body, to, scale), outward }
 }
 
-fn Side.middle(self) -> Vector { @from.mix(@to, 0.5) }
+fn RestingEdge.middle(self) -> Vector { @from.mix(@to, 0.5) }
 
 // Each color is outside the outline, where there are no holes. A short one could be lost under a
 // mark or another class's color, so it stands further out if one of those is at its middle.
-fn colors(sides: [Side], edit clutter: Clutter) -> List<Html> {
+fn colors(edges: [RestingEdge], edit clutter: Clutter) -> List<Html> {
   var lines = List<Html>()
   for class in Class.all {
-    moved = sides.filter(side => side.rest.class == class).map(side => {
-      nearest = side.middle() + side.outward * color_distance
-      shift = clutter.find_room(nearest, side.outward / 2.0, vec2(0.0, 0.0)) - side.middle()
-      Side { ..side, from: side.from + shift, to: side.to + shift }
+    moved = edges.filter(edge => edge.rest.class == class).map(edge => {
+      nearest = edge.middle() + edge.outward * color_distance
+      shift = clutter.find_room(nearest, edge.outward / 2.0, vec2(0.0, 0.0)) - edge.middle()
+      RestingEdge { ..edge, from: edge.from + shift, to: edge.to + shift }
     })
 
-    for side in moved {
-      for point in [side.from, side.middle(), side.to] {
+    for edge in moved {
+      for point in [edge.from, edge.middle(), edge.to] {
         clutter.add(point, color_radius + clearance)
       }
 
-      lines.push(figure.line("edge {class.name}", side.from, side.to))
+      lines.push(figure.line("edge {class.name}", edge.from, edge.to))
     }
   }
 
@@ -86,17 +86,17 @@ fn colors(sides: [Side], edit clutter: Clutter) -> List<Html> {
 
 // Each number is wholly beyond its edge's color, and clear of the marks. One that would run into an
 // earlier one is left out.
-fn numbers(sides: [Side], clutter: Clutter) -> List<Html> {
+fn numbers(edges: [RestingEdge], clutter: Clutter) -> List<Html> {
   var labels = List<Html>(), taken = List<Vector>()
-  for side in sides {
-    usual = side.middle() + side.outward * number_distance
+  for edge in edges {
+    usual = edge.middle() + edge.outward * number_distance
     if taken.any(other => (other - usual).length() < 26.0) { continue }
     taken.push(usual)
-    text = "{side.rest.edge + 1}"
+    text = "{edge.rest.edge + 1}"
     half = vec2(digit_width * F64(text.size), digit_height) / 2.0
-    distance = max(number_distance, color_distance + clearance + half.dot(side.outward.abs()))
-    at = clutter.find_room(side.middle() + side.outward * distance, side.outward, half)
-    labels.push(label("number {side.rest.class.name}", at.x, at.y + 4.0, text))
+    distance = max(number_distance, color_distance + clearance + half.dot(edge.outward.abs()))
+    at = clutter.find_room(edge.middle() + edge.outward * distance, edge.outward, half)
+    labels.push(label("number {edge.rest.class.name}", at.x, at.y + 4.0, text))
   }
 
   labels

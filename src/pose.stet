@@ -218,23 +218,24 @@ pub fn Pose.heading(self, track: Track) -> Way {
   if @energy > 0.0 { @way } else if @pull(track) < 0.0 { :left } else { :right }
 }
 
-// The lean that the body can turn to that way, before an edge lands or it gets to the lean `stop`.
+// The lean that the body can turn to that way, before an edge lands or it touches a stop.
+// `touch_lean` is the lean at which it would touch, and is none if it meets no stop on this corner.
 // One that began touching a stop may be past that by rounding, and then it can't turn at all.
-fn Pose.limit(self, track: Track, stop: Amount?) -> F64 {
+fn Pose.limit(self, track: Track, touch_lean: Amount?) -> F64 {
   match @heading(track) {
-    :left => min(stop else 0.0, @lean)
-    :right => max(stop else @pivot(track).sweep, @lean)
+    :left => min(touch_lean else 0.0, @lean)
+    :right => max(touch_lean else @pivot(track).sweep, @lean)
   }
 }
 
 // How many radians that is from its lean.
-pub fn Pose.room(self, track: Track, stop: Amount?) -> F64 {
+pub fn Pose.room(self, track: Track, touch_lean: Amount?) -> F64 {
   proved require is_clear_of_ledge(self, track)
-  claim if stop is none and not (result > 0.0) {
+  claim if touch_lean is none and not (result > 0.0) {
     @lean == if @heading(track) == :left { 0.0 } else { @pivot(track).sweep }
   }
 
-  (@limit(track, stop) - @lean).abs()
+  (@limit(track, touch_lean) - @lean).abs()
 }
 
 // Whether the body's weight turns it this way. If the edge behind its corner is flat, the far end
@@ -289,14 +290,14 @@ pub fn Pose.height(self, track: Track) -> F64 {
 // ahead allow. The swing comes from a numerical method that can err either way, so the energy isn't
 // taken from it. It's reckoned from `since`, an earlier pose on this corner, so that it's right
 // across many small steps.
-pub fn Pose.turn(edit self, track: Track, since: Pose, swing: Swing, stop: Amount? = none) {
+pub fn Pose.turn(edit self, track: Track, since: Pose, swing: Swing, touch_lean: Amount? = none) {
   proved require is_clear_of_ledge(self, track)
   proved require gains_nothing(since, self, track.pivots[@corner])
-  proved require (stop else 0.0) <= track.pivots[@corner].sweep
+  proved require (touch_lean else 0.0) <= track.pivots[@corner].sweep
   claim is_clear_of_ledge(self, track)
   claim match (old self).heading(track) {
-    :left => min(stop else 0.0, old @lean) <= @lean <= old @lean
-    :right => old @lean <= @lean <= max(stop else track.pivots[@corner].sweep, old @lean)
+    :left => min(touch_lean else 0.0, old @lean) <= @lean <= old @lean
+    :right => old @lean <= @lean <= max(touch_lean else track.pivots[@corner].sweep, old @lean)
   }
 
   claim stays_put(old self, self) and @time >= old @time
@@ -308,8 +309,13 @@ pub fn Pose.turn(edit self, track: Track, since: Pose, swing: Swing, stop: Amoun
 
   pivot = @pivot(track)
   way = @heading(track)
-  limit = @limit(track, stop)
-  target = if swing.angle >= @room(track, stop) { limit } else { @lean + way.sign * swing.angle }
+  limit = @limit(track, touch_lean)
+  target = if swing.angle >= @room(track, touch_lean) {
+    limit
+  } else {
+    @lean + way.sign * swing.angle
+  }
+
   lean = target.clamp(min(@lean, limit), max(@lean, limit))
 
   spare = since.spare(pivot, @lean)

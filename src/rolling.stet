@@ -163,13 +163,13 @@ pub fn roll(track: Track, conditions: Conditions, tilt: F64) -> Roll {
     }
 
     way = now.heading(track)
-    stop = leeway.toward(way)?.lean
-    room = now.room(track, stop)
+    touch_lean = leeway.toward(way)?.lean
+    room = now.room(track, touch_lean)
     if room > 0.0 {
       last = poses[poses.size - 1]
-      now.turn(track, last, next_swing(now, track, room, conditions), stop)
+      now.turn(track, last, next_swing(now, track, room, conditions), touch_lean)
       if is_frame_due(last, now) { keep(edit poses, now, track, conditions) }
-    } else if stop is none {
+    } else if touch_lean is none {
       keep(edit poses, now, track, conditions)
       now.hand_over(track)
       keep(edit poses, now, track, conditions)

@@ -6,18 +6,20 @@ import ./geometry { Point, forward, leftward }
 pub type Degrees = F64 where -90.0 < it < 90.0
 
 const unit = 1_000_000_000_000
-type Part = Int where -unit <= it <= unit
+
+// A sine or a cosine, times `unit`.
+type ScaledRatio = Int where -unit <= it <= unit
 
 // `run` and `fall` are the cosine and the sine as whole numbers, so that "vertically above" can be
 // decided exactly, and a square on a slope of 45° is a tie and not an accident of rounding.
-pub type Slope { pub readonly degrees: F64, run: Part, fall: Part }
+pub type Slope { pub readonly degrees: F64, run: ScaledRatio, fall: ScaledRatio }
 
 pub fn Slope.new(degrees: Degrees) -> Slope {
   angle = degrees.to_radians()
   Slope { degrees, run: in_units(angle.cos()), fall: in_units(angle.sin()) }
 }
 
-fn in_units(ratio: F64) -> Part {
+fn in_units(ratio: F64) -> ScaledRatio {
   (ratio * F64(unit)).round().to_int(-unit, unit) else panic("a sine or cosine is from -1 to 1")
 }
 

@@ -8,7 +8,7 @@ import ./geometry { Point, Vector, clockwise, to_mm }
 import ./pose { Pose, Way }
 import ./rolling { Roll }
 import ./stops { Stops }
-import ./svg { Key, Mark, Timeline, degrees, pair, pixels }
+import ./svg { Key, Timeline, Waypoint, degrees, pair, pixels }
 import ./track { Track }
 
 pub const width = 860.0
@@ -141,11 +141,11 @@ fn View.trails(self, study: Study, roll: Roll) -> List<Html> {
 }
 
 fn View.trail(self, class: Str, track: Track, roll: Roll, point: Point) -> Html {
-  marks = roll.poses.map(pose => {
-    Mark { time: pose.time, at: on_screen(pose.locate(track, point), @scale) }
+  waypoints = roll.poses.map(pose => {
+    Waypoint { time: pose.time, at: on_screen(pose.locate(track, point), @scale) }
   })
 
-  @timeline.trail(class, marks)
+  @timeline.trail(class, waypoints)
 }
 
 // Brings the contact corner to 0,0, turns the body about it, and puts it at its place on the ledge.

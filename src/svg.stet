@@ -64,14 +64,14 @@ pub fn Timeline.transform(self, change: Change, pace: Pace, keys: [Key], content
 }
 
 // Where a pen is at a time of the roll.
-pub data Mark { time: F64, at: Vector }
+pub data Waypoint { time: F64, at: Vector }
 
 // A line that grows as its pen moves. It's drawn as one long dash, which slides into view.
-pub fn Timeline.trail(self, class: Str, marks: [Mark]) -> Html {
-  kept = thinned(marks)
+pub fn Timeline.trail(self, class: Str, waypoints: [Waypoint]) -> Html {
+  kept = thinned(waypoints)
   var length = 0.0, drawn = List<F64>()
-  for index, mark in kept {
-    if index > 0 { length += (mark.at - kept[index - 1].at).length() }
+  for index, waypoint in kept {
+    if index > 0 { length += (waypoint.at - kept[index - 1].at).length() }
     drawn.push(length)
   }
 
@@ -81,23 +81,23 @@ pub fn Timeline.trail(self, class: Str, marks: [Mark]) -> Html {
 
   animation = @animate(:dash_offset, :linear, keys)
   dashes = "{pixels(length)} {pixels(length + 1.0)}"
-  points = pairs(kept.map(mark => mark.at))
+  points = pairs(kept.map(waypoint => waypoint.at))
   "<polyline class='{class}' stroke-dasharray='{dashes}' points='{points}'>\n{animation}</polyline>\n"
 }
 
-// Leaves out moves that are too small to see. The mark before a larger move stays, or that move
-// would begin too early.
-pub fn thinned(marks: [Mark]) -> List<Mark> {
-  var kept = List<Mark>()
-  for index, mark in marks {
+// Leaves out moves that are too small to see. The waypoint before a larger move stays, or that
+// move would begin too early.
+pub fn thinned(waypoints: [Waypoint]) -> List<Waypoint> {
+  var kept = List<Waypoint>()
+  for index, waypoint in waypoints {
     is_unseen = kept.last() is some(last)
-      and marks.get(index + 1) is some(next)
-      and is_close(mark, last)
+      and waypoints.get(index + 1) is some(next)
+      and is_close(waypoint, last)
       and is_close(next, last)
-    if not is_unseen { kept.push(mark) }
+    if not is_unseen { kept.push(waypoint) }
   }
 
   kept
 }
 
-fn is_close(a: Mark, b: Mark) -> Bool { (a.at - b.at).length() < 0.5 }
+fn is_close(a: Waypoint, b: Waypoint) -> Bool { (a.at - b.at).length() < 0.5 }
