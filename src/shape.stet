@@ -27,7 +27,8 @@ pub fn read(heading: Line, lines: [Line]) -> Shape {
   var tilts = List<F64>(), traces = List<Point>()
   for line in lines {
     match line.keyword {
-      "outline" | "wheel" | "egg" | "toy" => drawing.push(line)
+      "outline" => drawing.push(line)
+      keyword if Form.from_name(keyword) is not none => drawing.push(line)
       "mass" => grams = line.to_positive(line.only_value("GRAMS"))
       "tilt" => tilts += line.some_values("DEGREES ...").map(word => line.to_number(word))
       "trace" => traces += line.to_points()
@@ -43,7 +44,6 @@ pub fn read(heading: Line, lines: [Line]) -> Shape {
   }
 
   outline = read_outline(drawing)
-  refuse_speck(drawing[0], outline)
   weights = lines.filter(line => line.keyword == "weight").map(line => read_weight(line, outline))
   holes = read_holes(lines.filter(line => line.keyword == "hole"), outline)
   body = Body(outline, grams, weights, holes)
@@ -58,16 +58,26 @@ fn read_outline(lines: [Line]) -> Outline {
     fail other.mistake("a shape can't have both `{first.keyword}` and `{other.keyword}`")
   }
 
-  if first.keyword != "outline" {
-    return Outline(read_form(first)) catch Flaw(_) {
-      fail first.mistake("the {first.keyword} is too small or thin to have that many corners")
-    }
+  (outline, sizes) = match Form.from_name(first.keyword) {
+    some(form) => read_form(form, first)
+    none => read_points(lines)
   }
 
+  if sizes.all(size => size < least_size) {
+    fail first.mistake(
+      "the {first.keyword} is too small: it has to be at least {least_size} mm wide or high"
+    )
+  }
+
+  outline
+}
+
+// Returns the outline, and its width and height.
+fn read_points(lines: [Line]) -> (Outline, List<F64>) {
   points = lines.flat_map(line => line.to_points())
-  Outline(points) catch flaw {
+  outline = Outline(points) catch flaw {
     match flaw {
-      :no_area => fail first.mistake("the outline needs three corners that aren't in a line")
+      :no_area => fail lines[0].mistake("the outline needs three corners that aren't in a line")
       :dent(point) => {
         line = lines.first_where(line => line.to_points().has(point))
           else panic("a dent is at a given point")
@@ -75,19 +85,39 @@ fn read_outline(lines: [Line]) -> Outline {
       }
     }
   }
+
+  (outline, [outline.extent(corner => corner.x), outline.extent(corner => corner.y)])
 }
 
-fn read_form(line: Line) -> List<Point> {
-  if line.keyword == "wheel" {
-    if line.values.size is not 1 | 2 { fail line.expected("DIAMETER [CORNERS]") }
-    return forms.wheel(line.to_positive(line.values[0]), read_corners(line, 1))
+// A ready-made outline. Its line has these sizes, and may then have a count of corners.
+table Form | sizes: Str {
+  wheel    | "DIAMETER"
+  egg      | "WIDTH HEIGHT"
+  toy      | "WIDTH HEIGHT"
+}
+
+// Returns the outline, and the sizes on its line. It goes by those, since its polygon is a little
+// smaller.
+fn read_form(form: Form, line: Line) -> (Outline, List<F64>) {
+  count = form.sizes.words().count()
+  if not count <= line.values.size <= count + 1 { fail line.expected("{form.sizes} [CORNERS]") }
+  sizes = line.values[..count].map(word => line.to_positive(word))
+  if form == :toy and sizes[1] <= sizes[0] {
+    fail line.mistake("a toy has to be taller than it is wide")
   }
 
-  if line.values.size is not 2 | 3 { fail line.expected("WIDTH HEIGHT [CORNERS]") }
-  (width, height) = (line.to_positive(line.values[0]), line.to_positive(line.values[1]))
-  if line.keyword == "egg" { return forms.egg(width, height, read_corners(line, 2)) }
-  if height <= width { fail line.mistake("a toy has to be taller than it is wide") }
-  forms.toy(width, height, read_corners(line, 2))
+  corners = read_corners(line, count)
+  points = match form {
+    :wheel => forms.wheel(sizes[0], corners)
+    :egg => forms.egg(sizes[0], sizes[1], corners)
+    :toy => forms.toy(sizes[0], sizes[1], corners)
+  }
+
+  outline = Outline(points) catch Flaw(_) {
+    fail line.mistake("the {form.name} is too small or thin to have that many corners")
+  }
+
+  (outline, sizes)
 }
 
 fn read_corners(line: Line, position: Int) -> CornerCount {
@@ -98,22 +128,6 @@ fn read_corners(line: Line, position: Int) -> CornerCount {
   }
 
   number.to_int() else panic("a number in a scene is in range")
-}
-
-// `line` is the outline's first. A ready-made shape goes by the sizes on that line, since its
-// polygon is a little smaller.
-fn refuse_speck(line: Line, outline: Outline) {
-  sizes: List<F64> = match line.keyword {
-    "outline" => [outline.extent(corner => corner.x), outline.extent(corner => corner.y)]
-    "wheel" => [line.to_positive(line.values[0])]
-    else => line.values[..2].map(word => line.to_positive(word))
-  }
-
-  if sizes.all(size => size < least_size) {
-    fail line.mistake(
-      "the {line.keyword} is too small: it has to be at least {least_size} mm wide or high"
-    )
-  }
 }
 
 fn read_weight(line: Line, outline: Outline) -> Weight {
