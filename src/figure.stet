@@ -7,11 +7,6 @@ import ./geometry { Point, Vector, to_mm }
 import ./hole { Hole }
 import ./svg { pair, pairs, pixels }
 
-// In pixels.
-pub const weight_radius = 6.0
-pub const pen_radius = 3.5
-const balance_radius = 4.5  // As `balance_mark` draws it.
-
 // `scale` is in pixels to the millimeter.
 pub fn spot(body: Body, point: Point, scale: F64) -> Vector {
   on_screen(body.balance_point.toward(point), scale)
@@ -25,28 +20,65 @@ pub fn outline(class: Str, body: Body, scale: F64) -> Html {
   "<polygon class='{class}' points='{pairs(corners)}'/>\n"
 }
 
-pub fn dot(class: Str, center: Vector, radius: F64) -> Html {
-  "<circle class='{class}' cx='{pixels(center.x)}' cy='{pixels(center.y)}' r='{pixels(radius)}'/>\n"
-}
-
 pub fn line(class: Str, from: Vector, to: Vector) -> Html {
   "<polyline class='{class}' points='{pairs([from, to])}'/>\n"
-}
-
-// The usual mark for a center of gravity: a circle with two of its quarters filled.
-pub fn balance_mark() -> Html {
-  "<circle class='balance' r='4.5'/><path class='quarters' d='M0 -4.5V4.5A4.5 4.5 0 0 0 4.5 0H-4.5A4.5 4.5 0 0 1 0 -4.5'/>\n"
 }
 
 // The class that gives a traced point and its trail their color.
 pub fn ink(trace: Int) -> Text { "ink{trace % 4}" }
 
-// Each traced point is on a spoke, which shows a round body turning.
-fn pens(study: Study, scale: F64) -> List<Html> {
-  List.filled_by(study.traces.size, index => {
-    tip = spot(study.track.body, study.traces[index], scale)
-    "{line("spoke", vec2(0.0, 0.0), tip)}{dot("pen {ink(index)}", tip, pen_radius)}"
-  })
+// A dot on a body. A pen's number is that of the traced point.
+pub type Mark = weight(Vector) | pen(Vector, trace: Int) | balance_point
+
+const stroke_width = 1.0  // In pixels. The style sheet gives a stroke to every mark but a weight.
+
+pub fn Mark.center(self) -> Vector {
+  match self {
+    :weight(at) | :pen(at, _) => at
+    :balance_point => vec2(0.0, 0.0)
+  }
+}
+
+// In pixels.
+fn Mark.radius(self) -> F64 {
+  match self {
+    :weight(_) => 6.0
+    :pen(_, _) => 3.5
+    :balance_point => 4.5
+  }
+}
+
+// Out to the edge of any stroke, half of which is outside the circle.
+pub fn Mark.outer_radius(self) -> F64 {
+  if self is :weight(_) { @radius() } else { @radius() + stroke_width / 2.0 }
+}
+
+pub fn Mark.draw(self) -> Html {
+  match self {
+    :weight(at) => dot("weight", at, @radius())
+    :pen(at, trace) => dot("pen {ink(trace)}", at, @radius())
+    :balance_point => quartered_dot(@radius())
+  }
+}
+
+fn dot(class: Str, center: Vector, radius: F64) -> Html {
+  "<circle class='{class}' cx='{pixels(center.x)}' cy='{pixels(center.y)}' r='{pixels(radius)}'/>\n"
+}
+
+// The usual mark for a center of gravity: a circle with two of its quarters filled.
+fn quartered_dot(radius: F64) -> Html {
+  r = pixels(radius)
+  quarters = "M0 -{r}V{r}A{r} {r} 0 0 0 {r} 0H-{r}A{r} {r} 0 0 1 0 -{r}"
+  "<circle class='balance' r='{r}'/><path class='quarters' d='{quarters}'/>\n"
+}
+
+// In the order that they're drawn.
+pub fn marks(study: Study, scale: F64) -> List<Mark> {
+  body = study.track.body
+  var found = body.weights.map(weight => Mark.weight(spot(body, weight.at, scale)))
+  for trace, point in study.traces { found.push(:pen(spot(body, point, scale), trace)) }
+  found.push(:balance_point)
+  found
 }
 
 fn hole_radius(hole: Hole, scale: F64) -> F64 { (to_mm(hole.diameter) * scale / 2.0).round_to(2) }
@@ -73,17 +105,15 @@ fn rim(body: Body, hole: Hole, scale: F64) -> Html {
   "<circle class='rim' cx='{x}' cy='{y}' r='{pixels(radius)}' fill='none' stroke='#b89b6e' stroke-width='{width}'/>\n"
 }
 
-// The center and radius of each mark that `draw` makes, out to the edge of any line around it.
-pub fn marks(study: Study, scale: F64) -> List<(Vector, F64)> {
-  body = study.track.body
-  [(vec2(0.0, 0.0), balance_radius + 0.5)]
-    + body.weights.map(weight => (spot(body, weight.at, scale), weight_radius))
-    + study.traces.map(point => (spot(body, point, scale), pen_radius + 0.5))
-}
-
 pub fn draw(study: Study, scale: F64) -> Html {
   body = study.track.body
-  weights = body.weights.map(weight => dot("weight", spot(body, weight.at, scale), weight_radius))
+  var drawn = List<Html>()
+  for mark in marks(study, scale) {
+    // Each traced point is on a spoke, which shows a round body turning.
+    if mark is :pen(tip, _) { drawn.push(line("spoke", vec2(0.0, 0.0), tip)) }
+    drawn.push(mark.draw())
+  }
+
   rims = body.holes.map(hole => rim(body, hole, scale))
-  "{plate(body, scale)}{weights}{pens(study, scale)}{balance_mark()}{rims}"
+  "{plate(body, scale)}{drawn}{rims}"
 }

@@ -3,7 +3,7 @@ import markup
 import vectors { vec2 }
 import ./charts
 import ./exhibit { Exhibit, Run, Study }
-import ./figure
+import ./figure { Mark }
 import ./numerals { number }
 import ./portrait
 import ./report
@@ -50,9 +50,9 @@ fn subtitle(exhibit: Exhibit) -> Text {
 
 fn legend() -> Html {
   var entries: List<(Html, Text)> = [
-    (figure.balance_mark(), "balance point"),
-    (figure.dot("weight", vec2(0.0, 0.0), figure.weight_radius), "hidden weight"),
-    (figure.dot("pen {figure.ink(0)}", vec2(0.0, 0.0), figure.pen_radius), "traced point"),
+    (Mark.balance_point.draw(), "balance point"),
+    (Mark.weight(vec2(0.0, 0.0)).draw(), "hidden weight"),
+    (Mark.pen(vec2(0.0, 0.0), 0).draw(), "traced point"),
     (stroke("ghost"), "starting position"),
   ]
 

@@ -21,6 +21,10 @@ const number_distance = 14.0
 const digit_width = 6.5
 const digit_height = 8.0
 
+// The least distance between the middles of two numbers. It has room for three digits, as a curve's
+// edges have by default, and a gap of one more.
+const number_spacing = 4.0 * digit_width
+
 // The room that's kept around a mark or a color: enough for a color whose middle is just outside
 // it, wherever that is in its pixel.
 const clearance = color_radius + 0.75
@@ -38,7 +42,9 @@ pub fn draw(study: Study) -> Html {
   center = (vec2(width, height) - (low + high) * scale) / 2.0
 
   var clutter = Clutter(clutter_reach)
-  for (at, radius) in figure.marks(study, scale) { clutter.add(at, radius + clearance) }
+  for mark in figure.marks(study, scale) {
+    clutter.add(mark.center(), mark.outer_radius() + clearance)
+  }
 
   // The safest come first, so that theirs are the numbers that get room.
   edges = study.rests.sorted_by(rest => -rest.lift).map(rest => RestingEdge(rest, body, scale))
@@ -90,13 +96,14 @@ fn numbers(edges: [RestingEdge], clutter: Clutter) -> List<Html> {
   var labels = List<Html>(), taken = List<Vector>()
   for edge in edges {
     usual = edge.middle() + edge.outward * number_distance
-    if taken.any(other => (other - usual).length() < 26.0) { continue }
+    if taken.any(other => (other - usual).length() < number_spacing) { continue }
     taken.push(usual)
     text = "{edge.rest.edge + 1}"
     half = vec2(digit_width * F64(text.size), digit_height) / 2.0
     distance = max(number_distance, color_distance + clearance + half.dot(edge.outward.abs()))
     at = clutter.find_room(edge.middle() + edge.outward * distance, edge.outward, half)
-    labels.push(label("number {edge.rest.class.name}", at.x, at.y + 4.0, text))
+    baseline = at.y + digit_height / 2.0  // Text is placed by its foot, and not by its middle.
+    labels.push(label("number {edge.rest.class.name}", at.x, baseline, text))
   }
 
   labels
