@@ -1,9 +1,9 @@
-// Where a body is and how it's moving. A pose changes in just two ways, by turning on its corner
-// and by passing the contact to a neighbor, so the rules of rolling are enforced here.
+// Where a body is and how it's moving. A pose changes in just three ways, so the rules of rolling
+// are enforced here: it can `turn` on its corner, `hand_over` the contact to a neighbor, or
+// `rebound` from a stop.
 import math { tau }
 import ./geometry { Point, Vector, clockwise, next, previous, to_nanometers }
 import ./placement { Placement, stands_on }
-import ./stops { Bounce }
 import ./track { Edge, Pivot, Track }
 
 pub table Way | sign: F64 {
@@ -16,6 +16,9 @@ pub fn Way.opposite(self) -> Way {
 }
 
 pub type Amount = F64 where it >= 0.0
+
+// The share of its rate of turning that a body turns back with.
+pub type Bounce = F64 where 0.0 <= it <= 1.0
 
 pub type Pose {
   pub readonly time: Amount,  // In seconds.

@@ -1,9 +1,9 @@
 // Reads a scene file: the ledge's settings, and then the shapes to roll on it.
-import ./pose { Way }
+import ./pose { Bounce, Way }
 import ./rolling { Conditions }
 import ./shape { Shape }
 import ./slope { Degrees, Slope }
-import ./stops { Bounce, Stops }
+import ./stops { Stops }
 import ./words { Line, Mistake, read_lines, refuse_repeats }
 
 const default_title = "How odd shapes roll"

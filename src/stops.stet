@@ -1,11 +1,8 @@
 // The stops at the ends of the ledge. Each is a flat wall, square to the ledge.
 import math { pi }
 import ./geometry { Point, Vector, clockwise, next, previous, to_mm, to_nanometers }
-import ./pose { Amount, Pose, Way, finest_angle }
+import ./pose { Amount, Bounce, Pose, Way, finest_angle }
 import ./track { Track }
-
-// The share of its rate of turning that a body turns back with.
-pub type Bounce = F64 where 0.0 <= it <= 1.0
 
 pub data Stops { left: Bounce? = none, right: Bounce? = none }
 
