@@ -5,9 +5,10 @@ import ./body { Body, Weight }
 import ./geometry { Point, Vector, to_mm }
 import ./hole { Hole }
 import ./outline { Outline }
-import ./pose { Pose, Way }
+import ./pose { Pose }
 import ./rolling { Conditions }
 import ./samples { at, drilled }
+import ./side { Side }
 import ./slope { Slope }
 import ./stops { Stops }
 import ./track { Track }
@@ -102,7 +103,7 @@ pub fn total_energy(track: Track, pose: Pose) -> F64 {
 }
 
 // How far the body reaches past that end of the ledge.
-pub fn depth_of(track: Track, pose: Pose, side: Way, ledge: F64) -> F64 {
+pub fn depth_of(track: Track, pose: Pose, side: Side, ledge: F64) -> F64 {
   depths = track.body.outline.corners.map(corner => {
     x = on_ledge(track, pose, corner).x
     if side == :left { -x } else { x - ledge }
@@ -124,7 +125,7 @@ pub fn Pen.stops(self) -> Stops {
 // Its lengths are whole nanometers, as a scene's are, so a gap of 0 leaves one or two of those.
 pub fn Pen.around(self, track: Track, tilt: F64, drag: F64, seconds: F64) -> Conditions {
   held = Pose.held(track, tilt, 0.0)
-  reach = Way.all.map(side => (depth_of(track, held, side, 0.0) * 1e6 + 0.5).ceil() / 1e6)
+  reach = Side.all.map(side => (depth_of(track, held, side, 0.0) * 1e6 + 0.5).ceil() / 1e6)
   start = F64(@left.gap) + reach[0]
   Conditions { ledge: start + reach[1] + F64(@right.gap), start, drag, seconds, stops: @stops() }
 }

@@ -2,11 +2,11 @@
 // only one side: at one end of the ledge, or while rolling one way.
 import ./exhibit { Exhibit, Study }
 import ./generated { Drag, Pen, Percent, Sample, Tilt, on_ledge }
-import ./pose { Way }
 import ./rolling { Outcome }
 import ./samples { block, plain }
 import ./scene
 import ./scenes { lines_of }
+import ./side { Side }
 import ./stops { Stops }
 import ./track { Track }
 
@@ -20,10 +20,14 @@ data Setup {
   stops: Stops = Stops {},
 }
 
+fn opposite(side: Side) -> Side {
+  if side == :left { :right } else { :left }
+}
+
 // A sign of -1 gives the mirror image. It's none if the scene is refused.
 fn Setup.study(self, sign: Int) -> Study? {
-  walls = Way.all.filter_map(side => {
-    "stop {(if sign < 0 { side.opposite() } else { side }).name} {try @stops.bounce(side)}"
+  walls = Side.all.filter_map(side => {
+    "stop {(if sign < 0 { opposite(side) } else { side }).name} {try @stops.bounce(side)}"
   })
 
   text = """
@@ -73,7 +77,7 @@ fn check_mirror(setup: Setup) {
   expect other.last().time.is_near(roll.last().time, 1e-4)
   expect (other.first_hit is none) == (roll.first_hit is none)
   if (roll.first_hit, other.first_hit) is (some(hit), some(image_hit)) {
-    expect image_hit.side == hit.side.opposite() and image_hit.time.is_near(hit.time, 1e-4)
+    expect image_hit.side == opposite(hit.side) and image_hit.time.is_near(hit.time, 1e-4)
     expect image_hit.speed.is_near(hit.speed, 0.1) and image_hit.height.is_near(hit.height, 0.01)
   }
 

@@ -4,9 +4,10 @@ import ./generated { Drag, Pen, Sample, Tilt, clockwise, depth_of, on_ledge, tot
 import ./forms
 import ./geometry { Vector }
 import ./outline { Outline }
-import ./pose { Pose, Way }
+import ./pose { Pose }
 import ./rolling { Conditions, Hit }
 import ./samples { block, plain }
+import ./side { Side }
 import ./stops { Stops }
 import ./track { Track }
 
@@ -134,7 +135,7 @@ test "so does each turn, landing and hit between two stops" (
 
 // Whatever changes the motion at once, on one corner, has to be a stop that's in the way.
 fn check_hit(track: Track, conditions: Conditions, before: Pose, after: Pose) {
-  side = before.heading(track)
+  side = before.heading(track).toward
   expect depth_of(track, before, side, conditions.ledge).abs() < 2e-6
   bounce = conditions.stops.bounce(side) else panic("both ends have stops")
   expect Model.of(track, after).spin.is_near(-bounce * Model.of(track, before).spin, 1e-9)
@@ -143,7 +144,7 @@ fn check_hit(track: Track, conditions: Conditions, before: Pose, after: Pose) {
 // The touching point's speed is measured by turning the body on for a moment.
 fn check_first_hit(track: Track, ledge: F64, before: Pose, reported: Hit?) {
   hit = reported else panic("a hit is reported")
-  expect hit.side == before.heading(track) and hit.time == before.time
+  expect hit.side == before.heading(track).toward and hit.time == before.time
   wall = if hit.side == :left { 0.0 } else { ledge }
   spots = track.body.outline.corners.map(corner => on_ledge(track, before, corner))
   spot = spots.first_where(each => each.x.is_near(wall, 2e-6) and each.y.is_near(hit.height, 1e-6))
@@ -156,7 +157,7 @@ fn check_first_hit(track: Track, ledge: F64, before: Pose, reported: Hit?) {
 // How far a smooth wheel's center rises as it turns back by a thousandth of a radian is its radius
 // times that angle, times the sine of the slope. These wheels pass many corners on the way.
 test "a wheel leans at the first hit that leaves it unable to turn back by a thousandth of a radian" {
-  side = each(Way.all)
+  side = each(Side.all)
   track = plain(Outline(forms.wheel(4000.0, 40_000)), side.sign * 5.0)
   conditions = Conditions {
     ledge: 4200.0,

@@ -1,9 +1,9 @@
 // Checks the rules of rolling on generated shapes, in the room's own coordinates.
 import ./generated { Drag, Pen, Percent, Sample, Tilt, depth_of, in_room, on_ledge, total_energy }
 import ./geometry { to_mm }
-import ./pose { Way }
 import ./rests
 import ./rolling { Conditions, OffTheLedge, Roll }
+import ./side { Side }
 import ./track { Track }
 
 const slack = 2e-6  // Millimeters. An edge's length is rounded to a nanometer.
@@ -70,7 +70,7 @@ test "between two stops, a shape never enters one, slips, sinks, skips a corner 
   rolled = rolling.roll(track, conditions, F64(tilt).to_radians())
   expect rolled.outcome is not :reaches_end(_)
   for now in rolled.poses {
-    expect Way.all.all(side => depth_of(track, now, side, conditions.ledge) < slack)
+    expect Side.all.all(side => depth_of(track, now, side, conditions.ledge) < slack)
   }
 
   check_poses(track, rolled)

@@ -4,15 +4,18 @@
 import math { tau }
 import ./geometry { Point, Vector, clockwise, next, previous, to_nanometers }
 import ./placement { Placement, stands_on }
+import ./side { Side }
 import ./track { Edge, Pivot, Track }
 
-pub table Way | sign: F64 {
-  left        | -1.0
-  right       | 1.0
+// A direction of turning, and the end of the ledge that it rolls a body toward. `sign` is that of
+// the change in its lean.
+pub table Way      | sign: F64 | toward: Side {
+  counterclockwise | -1.0      | :left
+  clockwise        | 1.0       | :right
 }
 
-pub fn Way.opposite(self) -> Way {
-  if self == :left { :right } else { :left }
+pub fn Way.away_from(side: Side) -> Way {
+  if side == :left { :clockwise } else { :counterclockwise }
 }
 
 pub type Amount = F64 where it >= 0.0
@@ -134,11 +137,11 @@ pub spec fn hands_over(before: Pose, after: Pose, track: Track) -> Bool {
 
 // The body turns back from that side at once, on the same corner. Energy goes as the square of the
 // rate of turning, so that's what the bounce leaves.
-pub spec fn rebounds(before: Pose, after: Pose, side: Way, bounce: F64) -> Bool {
+pub spec fn rebounds(before: Pose, after: Pose, side: Side, bounce: F64) -> Bool {
   stays_put(before, after)
     and after.time == before.time
     and after.lean == before.lean
-    and after.way != side
+    and after.way.toward != side
     and after.energy <= before.energy
     and after.energy == before.energy * bounce * bounce
 }
@@ -165,7 +168,7 @@ pub fn Pose.held(track: Track, tilt: F64, start: F64) -> Pose {
     place: to_nanometers(start - ahead),
     lean,
     energy: 0.0,
-    way: :right,
+    way: :clockwise,
   }
 }
 
@@ -212,13 +215,13 @@ pub proof fn hand_over_moves_nothing(left: Pose, right: Pose, track: Track) {
 // How far the balance point is past vertical, seen from the corner.
 pub fn Pose.angle(self, track: Track) -> F64 { @pivot(track).first_angle + @lean }
 
-// Positive if gravity turns the body to the right. The angle's own sign won't do, since rounding
+// Positive if gravity turns the body clockwise. The angle's own sign won't do, since rounding
 // can put the balance point just outside a sliver, and on a steep ledge the angle then passes 180°.
 fn Pose.pull(self, track: Track) -> F64 { @angle(track).sin() }
 
 // The way that the body is turning, or if it's still, the way that it's about to fall.
 pub fn Pose.heading(self, track: Track) -> Way {
-  if @energy > 0.0 { @way } else if @pull(track) < 0.0 { :left } else { :right }
+  if @energy > 0.0 { @way } else if @pull(track) < 0.0 { :counterclockwise } else { :clockwise }
 }
 
 // The lean that the body can turn to that way, before an edge lands or it touches a stop.
@@ -226,8 +229,8 @@ pub fn Pose.heading(self, track: Track) -> Way {
 // One that began touching a stop may be past that by rounding, and then it can't turn at all.
 fn Pose.limit(self, track: Track, touch_lean: Amount?) -> F64 {
   match @heading(track) {
-    :left => min(touch_lean else 0.0, @lean)
-    :right => max(touch_lean else @pivot(track).sweep, @lean)
+    :counterclockwise => min(touch_lean else 0.0, @lean)
+    :clockwise => max(touch_lean else @pivot(track).sweep, @lean)
   }
 }
 
@@ -235,29 +238,29 @@ fn Pose.limit(self, track: Track, touch_lean: Amount?) -> F64 {
 pub fn Pose.room(self, track: Track, touch_lean: Amount?) -> F64 {
   proved require is_clear_of_ledge(self, track)
   claim if touch_lean is none and not (result > 0.0) {
-    @lean == if @heading(track) == :left { 0.0 } else { @pivot(track).sweep }
+    @lean == if @heading(track) == :counterclockwise { 0.0 } else { @pivot(track).sweep }
   }
 
   (@limit(track, touch_lean) - @lean).abs()
 }
 
-// Whether the body's weight turns it this way. If the edge behind its corner is flat, the far end
-// of that counts too, so that it doesn't matter which of the two the body stands on.
-pub fn Pose.is_pressed(self, track: Track, way: Way) -> Bool {
+// Whether the body's weight turns it toward that end. If the edge behind its corner is flat, the
+// far end of that counts too, so that it doesn't matter which of the two the body stands on.
+pub fn Pose.is_pressed(self, track: Track, side: Side) -> Bool {
   proved require is_clear_of_ledge(self, track)
 
-  if is_pulled(@pivot(track), @lean, way) { return true }
+  if is_pulled(@pivot(track), @lean, side) { return true }
   count = track.pivots.size
   (before, after) = (track.pivots[previous(@corner, count)], track.pivots[next(@corner, count)])
-  match way {
-    :left => @lean == @pivot(track).sweep and is_pulled(after, 0.0, way)
-    :right => @lean == 0.0 and is_pulled(before, before.sweep, way)
+  match side {
+    :left => @lean == @pivot(track).sweep and is_pulled(after, 0.0, side)
+    :right => @lean == 0.0 and is_pulled(before, before.sweep, side)
   }
 }
 
 // The balance point is to that side of the corner, by more than it could be and still balance.
-fn is_pulled(pivot: Pivot, lean: F64, way: Way) -> Bool {
-  way.sign * (pivot.first_angle + lean).sin() >= hair and pivot.reach != 0.0
+fn is_pulled(pivot: Pivot, lean: F64, side: Side) -> Bool {
+  side.sign * (pivot.first_angle + lean).sin() >= hair and pivot.reach != 0.0
 }
 
 pub fn Pose.is_balanced(self, track: Track) -> Bool {
@@ -273,10 +276,10 @@ pub fn Pose.flat_edge(self, track: Track) -> Int? {
 }
 
 // The end of the ledge that a flat edge sticks out over, if there is one.
-pub fn Pose.overhang(self, track: Track, ledge: Int) -> Way? {
+pub fn Pose.overhang(self, track: Track, ledge: Int) -> Side? {
   proved require is_clear_of_ledge(self, track)
-  claim (result == Way.right) == overhangs_right(self, track, ledge)
-  claim (result == Way.left) == overhangs_left(self, track)
+  claim (result == Side.right) == overhangs_right(self, track, ledge)
+  claim (result == Side.left) == overhangs_left(self, track)
 
   edge = try @flat_edge(track)
   length = track.edges[edge].length
@@ -299,8 +302,8 @@ pub fn Pose.turn(edit self, track: Track, since: Pose, swing: Swing, touch_lean:
   proved require (touch_lean else 0.0) <= track.pivots[@corner].sweep
   claim is_clear_of_ledge(self, track)
   claim match (old self).heading(track) {
-    :left => min(touch_lean else 0.0, old @lean) <= @lean <= old @lean
-    :right => old @lean <= @lean <= max(touch_lean else track.pivots[@corner].sweep, old @lean)
+    :counterclockwise => min(touch_lean else 0.0, old @lean) <= @lean <= old @lean
+    :clockwise => old @lean <= @lean <= max(touch_lean else track.pivots[@corner].sweep, old @lean)
   }
 
   claim stays_put(old self, self) and @time >= old @time
@@ -415,9 +418,9 @@ pub fn Pose.hand_over(edit self, track: Track) {
 }
 
 // Turns the body back from the stop on that side, at a share of its rate of turning.
-pub fn Pose.rebound(edit self, side: Way, bounce: Bounce) {
+pub fn Pose.rebound(edit self, side: Side, bounce: Bounce) {
   claim rebounds(old self, self, side, bounce)
 
-  @way = side.opposite()
+  @way = Way.away_from(side)
   @energy = @energy * bounce * bounce
 }

@@ -55,7 +55,7 @@ test "a body that's the least bit off an edge isn't below the ledge" {
   corner = each(0..72)
   sweep = track.pivots[corner].sweep
   lean = each(1e-300, sweep.nextafter(0.0))
-  pose = Pose { time: 0.0, corner, laps: 0, place: 0, lean, energy: 0.0, way: :right }
+  pose = Pose { time: 0.0, corner, laps: 0, place: 0, lean, energy: 0.0, way: :clockwise }
   expect track.body.outline.corners.all(point => pose.locate(track, point).y >= 0.0)
   expect pose.locate(track, track.body.outline.corners[corner]).length() < 1e-6
 }

@@ -4,8 +4,8 @@ import unicode
 import ./exhibit { Exhibit, Run, Study }
 import ./geometry { Point, next }
 import ./numerals { number }
-import ./pose { Way }
 import ./rests { Rest, tilt_places }
+import ./side { Side }
 import ./track { Track }
 
 pub fn write(exhibit: Exhibit) -> Text {
@@ -20,7 +20,7 @@ pub fn write(exhibit: Exhibit) -> Text {
 
 // A sentence for the ledge, and one for each stop.
 pub fn setting(exhibit: Exhibit) -> List<Text> {
-  stops = Way.all.filter_map(side => {
+  stops = Side.all.filter_map(side => {
     bounce = try exhibit.conditions.stops.bounce(side)
     "The {side.name} end has a stop with a bounce of {number(bounce, 6)}."
   })
@@ -130,7 +130,7 @@ pub fn outcome(run: Run, track: Track) -> Text {
     :leans(side) => "leans on the {side.name} stop at {tilt(last.tilt(track))} after {time}"
     :balances if not run.roll.has_moved(track) => return "balances on corner {corner}{warning}."
     :balances => "balances on corner {corner} at {tilt(last.tilt(track))} after {time}"
-    :reaches_end(way) => "reaches the {way.name} end after {time}"
+    :reaches_end(side) => "reaches the {side.name} end after {time}"
     :still_moving => "is still moving after {time}"
   }
 

@@ -5,6 +5,7 @@ import ./pose {
   is_clear_of_ledge, is_supported, lies_on, loses_nothing, overhangs_left, overhangs_right,
   rebounds, share_edge, spare_energy, stays_put,
 }
+import ./side { Side }
 import ./slope { is_above_edge }
 import ./stops { Leeway, Stops, is_against, is_sound, stops_short }
 import ./terrain { Stretch }
@@ -40,11 +41,11 @@ fn Conditions.leeway(self, track: Track, pose: Pose) -> Leeway {
   @stops.leeway(track, pose.corner, pose.place, @end())
 }
 
-pub type Outcome = rests(edge: Int) | leans(Way) | balances | reaches_end(Way) | still_moving
+pub type Outcome = rests(edge: Int) | leans(Side) | balances | reaches_end(Side) | still_moving
 
 // `speed` is how fast the touching point was going toward the wall, in millimeters per second, and
 // `height` is its millimeters above the ledge.
-pub data Hit { side: Way, time: F64, speed: F64, height: F64 }
+pub data Hit { side: Side, time: F64, speed: F64, height: F64 }
 
 // Between one pose and the next, the body turns on one corner, passes to a neighbor or turns back
 // from a stop.
@@ -55,7 +56,7 @@ pub type Roll {
 }
 
 pub type OffTheLedge {}
-pub data InsideStop { side: Way }
+pub data InsideStop { side: Side }
 
 pub fn roll(track: Track, conditions: Conditions, tilt: F64) -> Roll {
   // Nothing slips, skips or gains energy, and a hand-over leaves the balance point's height alone.
@@ -162,8 +163,8 @@ pub fn roll(track: Track, conditions: Conditions, tilt: F64) -> Roll {
       return Roll { poses, outcome, first_hit }
     }
 
-    way = now.heading(track)
-    touch_lean = leeway.toward(way)?.lean
+    ahead = now.heading(track).toward
+    touch_lean = leeway.toward(ahead)?.lean
     room = now.room(track, touch_lean)
     if room > 0.0 {
       last = poses[poses.size - 1]
@@ -181,14 +182,15 @@ pub fn roll(track: Track, conditions: Conditions, tilt: F64) -> Roll {
     prove conditions.stops.right is none or not overhangs_right(now, track, ledge)
 
     // A hit comes before anything else that happens just then, whether a landing or an ending.
-    if leeway.reached(now, way) is some(touch) and conditions.stops.bounce(way) is some(bounce) {
+    if leeway.reached(now, ahead) is some(touch)
+        and conditions.stops.bounce(ahead) is some(bounce) {
       if first_hit is none {
         speed = spin(now, track) * touch.height
-        first_hit = Hit { side: way, time: now.time, speed, height: touch.height }
+        first_hit = Hit { side: ahead, time: now.time, speed, height: touch.height }
       }
 
       keep(edit poses, now, track, conditions)
-      now.rebound(way, bounce)
+      now.rebound(ahead, bounce)
       keep(edit poses, now, track, conditions)
     }
   }
@@ -196,13 +198,13 @@ pub fn roll(track: Track, conditions: Conditions, tilt: F64) -> Roll {
 
 // The stop that a starting pose is inside, if any. It's measured from the scene's own start, which
 // hasn't been rounded. Rounding alone can put a flat edge over the end, and that counts too.
-fn stop_entered(start: Pose, track: Track, conditions: Conditions) -> Way? {
+fn stop_entered(start: Pose, track: Track, conditions: Conditions) -> Side? {
   proved require is_clear_of_ledge(start, track)
   claim if result is some(side) { conditions.stops.bounce(side) is not none }
 
   for (side, gap) in [
-    (Way.left, conditions.start),
-    (Way.right, conditions.ledge - conditions.start),
+    (Side.left, conditions.start),
+    (Side.right, conditions.ledge - conditions.start),
   ] {
     if conditions.stops.bounce(side) is none { continue }
     if stops.is_inside(track, side, start.tilt(track), gap) { return side }
@@ -227,7 +229,7 @@ spec fn follows(before: Pose, after: Pose, track: Track, conditions: Conditions)
     or hits(before, after, conditions.stops, :right)
 }
 
-spec fn hits(before: Pose, after: Pose, stops: Stops, side: Way) -> Bool {
+spec fn hits(before: Pose, after: Pose, stops: Stops, side: Side) -> Bool {
   stops.bounce(side) is some(bounce) and rebounds(before, after, side, bounce)
 }
 
@@ -318,8 +320,8 @@ fn ending(now: Pose, track: Track, leeway: Leeway, ledge: Int, seconds: F64) -> 
     is_against(now, leeway, side) and now.is_pressed(track, side)
   }
 
-  if now.overhang(track, ledge) is some(end) { return :reaches_end(end) }
-  held_by = Way.all.first_where(side => is_held(now, track, leeway, side))
+  if now.overhang(track, ledge) is some(side) { return :reaches_end(side) }
+  held_by = Side.all.first_where(side => is_held(now, track, leeway, side))
   if now.flat_edge(track) is some(edge) and track.slope.stance(track.body, edge) != :tips {
     if held_by is not none or is_calm(now.energy, track, edge) { return :rests(edge) }
   }
@@ -330,12 +332,12 @@ fn ending(now: Pose, track: Track, leeway: Leeway, ledge: Int, seconds: F64) -> 
 }
 
 // Whether the body's weight presses it against that stop, and it can't turn back visibly.
-fn is_held(now: Pose, track: Track, leeway: Leeway, side: Way) -> Bool {
+fn is_held(now: Pose, track: Track, leeway: Leeway, side: Side) -> Bool {
   proved require is_clear_of_ledge(now, track)
 
   if leeway.reached(now, side) is none or not now.is_pressed(track, side) { return false }
   now.energy == 0.0
-    or now.energy < Stretch.turning(track, now, side.opposite(), smallest_rock).highest
+    or now.energy < Stretch.turning(track, now, Way.away_from(side), smallest_rock).highest
 }
 
 // Whether this energy is too little to tip the body off the edge, or to rock it visibly.

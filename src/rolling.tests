@@ -49,7 +49,7 @@ test "a shape that starts flat needs both ends of that edge on the ledge" {
 }
 
 test "a smooth wheel speeds up at two thirds of g sin(slope), down to the lower end" {
-  (slope, end) = each((5.0, Way.right), (-5.0, Way.left))
+  (slope, end) = each((5.0, Side.right), (-5.0, Side.left))
   rolled = roll(plain(Outline(forms.wheel(400.0, 2000)), slope), no_drag, 0.0)
   expect rolled.outcome == :reaches_end(end)
   distance = to_mm(rolled.last().place - rolled.first().place).abs()
@@ -156,7 +156,7 @@ test "a block that lands just as it hits turns back on its old corner" {
 }
 
 test "a block that's flat against a stop rests if it could without the stop, and otherwise leans" {
-  (side, start) = each((Way.left, 20.0), (Way.right, 980.0))
+  (side, start) = each((Side.left, 20.0), (Side.right, 980.0))
   conditions = Conditions { ..usual, start, stops: Stops { left: 1.0, right: 1.0 } }
   (slope, outcome) = each(
     (30.0, Outcome.rests(0)),

@@ -1,7 +1,8 @@
 // Reads a scene file: the ledge's settings, and then the shapes to roll on it.
-import ./pose { Bounce, Way }
+import ./pose { Bounce }
 import ./rolling { Conditions }
 import ./shape { Shape }
+import ./side { Side }
 import ./slope { Degrees, Slope }
 import ./stops { Stops }
 import ./words { Line, Mistake, read_lines, refuse_repeats }
@@ -89,7 +90,7 @@ fn read_slope(line: Line) -> Degrees {
 fn read_stop(line: Line, edit stops: Stops) {
   if line.values.size is not 1 | 2 { fail line.expected("SIDE [BOUNCE]") }
   side =
-    Way.from_name(line.values[0]) else fail line.mistake("a stop's side has to be left or right")
+    Side.from_name(line.values[0]) else fail line.mistake("a stop's side has to be left or right")
   if stops.bounce(side) is not none { fail line.mistake("`stop {side.name}` is given twice") }
   bounce = if line.values.get(1) is some(word) { read_bounce(line, word) } else { default_bounce }
   match side {

@@ -5,8 +5,9 @@ import vectors { vec2 }
 import ./exhibit { Exhibit, Study }
 import ./figure { on_screen, spot }
 import ./geometry { Point, Vector, clockwise, to_mm }
-import ./pose { Pose, Way }
+import ./pose { Pose }
 import ./rolling { Roll }
+import ./side { Side }
 import ./stops { Stops }
 import ./svg { Key, Timeline, Waypoint, degrees, pair, pixels }
 import ./track { Track }
@@ -116,7 +117,7 @@ pub fn View.draw(self, study: Study, roll: Roll) -> Drawing {
 }
 
 // Stands just beyond its end of the ledge, and goes down to the ledge's underside.
-fn View.stop(self, track: Track, side: Way) -> Html {
+fn View.stop(self, track: Track, side: Side) -> Html {
   x = if side == :left { -ledge_thickness } else { @ledge * @scale }
   height = (stop_height(track) * @scale).ceil()
   (across, down) = (pixels(ledge_thickness), pixels(height + ledge_thickness))

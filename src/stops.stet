@@ -1,13 +1,14 @@
 // The stops at the ends of the ledge. Each is a flat wall, square to the ledge.
 import math { pi }
 import ./geometry { Point, Vector, clockwise, next, previous, to_mm, to_nanometers }
-import ./pose { Amount, Bounce, Pose, Way, finest_angle }
+import ./pose { Amount, Bounce, Pose, finest_angle }
+import ./side { Side }
 import ./track { Track }
 
 pub data Stops { left: Bounce? = none, right: Bounce? = none }
 
 // It's none if that end has no stop.
-pub fn Stops.bounce(self, side: Way) -> Bounce? {
+pub fn Stops.bounce(self, side: Side) -> Bounce? {
   match side {
     :left => @left
     :right => @right
@@ -15,11 +16,11 @@ pub fn Stops.bounce(self, side: Way) -> Bounce? {
 }
 
 // The ends that have a stop, left first.
-pub fn Stops.sides(self) -> List<Way> { Way.all.filter(side => @bounce(side) is not none) }
+pub fn Stops.sides(self) -> List<Side> { Side.all.filter(side => @bounce(side) is not none) }
 
 // Whether a body at this tilt, whose balance point is `gap` millimeters short of the wall on that
 // side, does more than touch it.
-pub fn is_inside(track: Track, side: Way, tilt: F64, gap: F64) -> Bool {
+pub fn is_inside(track: Track, side: Side, tilt: F64, gap: F64) -> Bool {
   approach = Approach { side, tilt, anchor: track.body.balance_point, gap }
   to_nanometers(approach.deepest(track)) > 0
 }
@@ -64,7 +65,7 @@ pub spec fn is_sound(
     })
 }
 
-pub fn Leeway.toward(self, side: Way) -> Touch? {
+pub fn Leeway.toward(self, side: Side) -> Touch? {
   match side {
     :left => @left
     :right => @right
@@ -72,7 +73,7 @@ pub fn Leeway.toward(self, side: Way) -> Touch? {
 }
 
 // The body has turned as far as its touch on that side.
-pub spec fn is_against(pose: Pose, leeway: Leeway, side: Way) -> Bool {
+pub spec fn is_against(pose: Pose, leeway: Leeway, side: Side) -> Bool {
   match side {
     :left => leeway.left is some(met) and pose.lean <= met.lean
     :right => leeway.right is some(met) and pose.lean >= met.lean
@@ -92,7 +93,7 @@ pub spec fn stops_short(before: Pose, after: Pose, leeway: Leeway) -> Bool {
 }
 
 // The touch on that side, if a body on this corner has turned as far as that.
-pub fn Leeway.reached(self, pose: Pose, side: Way) -> Touch? {
+pub fn Leeway.reached(self, pose: Pose, side: Side) -> Touch? {
   claim (result is not none) == is_against(pose, self, side)
 
   found = try @toward(side)
@@ -102,7 +103,7 @@ pub fn Leeway.reached(self, pose: Pose, side: Way) -> Touch? {
 
 // A touch is a lean that the corner has. If the edge on that side is too long to land short of the
 // wall, then there is one, and it comes before that landing.
-spec fn is_in_time(found: Touch?, track: Track, corner: Int, side: Way, gap: Int) -> Bool {
+spec fn is_in_time(found: Touch?, track: Track, corner: Int, side: Side, gap: Int) -> Bool {
   require 0 <= corner < track.pivots.size
 
   sweep = track.pivots[corner].sweep
@@ -125,7 +126,7 @@ spec fn is_in_time(found: Touch?, track: Track, corner: Int, side: Way, gap: Int
 // Where a body meets the wall on that side, if it does while it stands on this corner, which is
 // `gap` nanometers from the wall. No point of it is below the ledge, so they all move the way that
 // it turns: it's clear of the wall at every lean before this one, and inside at every lean after.
-fn touch(track: Track, corner: Int, side: Way, gap: Int) -> Touch? {
+fn touch(track: Track, corner: Int, side: Side, gap: Int) -> Touch? {
   require 0 <= corner < track.pivots.size
   claim is_in_time(result, track, corner, side, gap)
 
@@ -170,7 +171,7 @@ fn halfway(from: F64, to: F64) -> F64 {
 }
 
 // A body at a tilt, whose point `anchor` is `gap` millimeters short of the wall on that side.
-data Approach { side: Way, tilt: F64, anchor: Point, gap: F64 }
+data Approach { side: Side, tilt: F64, anchor: Point, gap: F64 }
 
 fn Approach.leaned(self, lean: F64) -> Approach { Approach { ..self, tilt: @tilt + lean } }
 

@@ -30,16 +30,16 @@ test "a start is refused just if some corner is inside a stop" (
     return
   }
 
-  expect Way.all.all(side => depth_of(track, held, side, ledge) < slack)
+  expect Side.all.all(side => depth_of(track, held, side, ledge) < slack)
 }
 
 // The corner that a body stands on as it turns from its first edge toward that side.
-fn leading_corner(side: Way) -> Int {
+fn leading_corner(side: Side) -> Int {
   if side == :left { 0 } else { 1 }
 }
 
 test "a falling domino touches with its top corner" {
-  side = each(Way.all)
+  side = each(Side.all)
   some(found) = touch(plain(block(20.0, 100.0), 0.0), leading_corner(side), side, 60_000_000)
     else panic("it touches")
   turned = if side == :left { pi / 2.0 - found.lean } else { found.lean }
@@ -47,7 +47,7 @@ test "a falling domino touches with its top corner" {
 }
 
 test "a block that lands against the wall touches just then, with the top of that edge" {
-  (side, landed) = each((Way.left, 0.0), (Way.right, pi / 2.0))
+  (side, landed) = each((Side.left, 0.0), (Side.right, pi / 2.0))
   (track, corner) = (plain(block(20.0, 100.0), 0.0), leading_corner(side))
   expect touch(track, corner, side, 100_000_001) is none
   expect touch(track, corner, side, 100_000_000) is some(found)
@@ -57,7 +57,7 @@ test "a block that lands against the wall touches just then, with the top of tha
 
 test "a sharp corner can land at the foot of the wall, and the body can then turn on it" {
   track = plain(Outline(points([(0.0, 0.0), (60.0, 0.0), (30.0, 40.0)])), 0.0)
-  side = each(Way.all)
+  side = each(Side.all)
   corner = leading_corner(side)
   expect touch(track, 1 - corner, side, 60_000_000) is none
   expect touch(track, 1 - corner, side, 59_999_999) is some(found) and found.height < 0.02
@@ -70,7 +70,7 @@ test "a body is clear of the wall until its touch, and there it's against it" (
 ) {
   track = sample.track()
   corners = track.body.outline.corners
-  side = each(Way.all)
+  side = each(Side.all)
   gap = F64(max(sample.width, sample.height) * share) / 50.0
   for corner, pivot in track.pivots.first_items(8) {
     found = touch(track, corner, side, to_nanometers(gap))

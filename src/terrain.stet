@@ -23,12 +23,12 @@ pub fn Stretch.turning(track: Track, pose: Pose, way: Way, angle: F64) -> Stretc
   var walked = Stretch {}, corner = pose.corner, lean = pose.lean, remaining = angle
   loop {
     pivot = track.pivots[corner]
-    room = if way == :left { lean } else { pivot.sweep - lean }
+    room = if way == :counterclockwise { lean } else { pivot.sweep - lean }
     walked = walked.then(Stretch.over(pivot, lean, lean + way.sign * min(remaining, room)))
     if remaining <= room { return walked }
     remaining -= room
-    corner = if way == :left { previous(corner, count) } else { next(corner, count) }
-    lean = if way == :left { track.pivots[corner].sweep } else { 0.0 }
+    corner = if way == :counterclockwise { previous(corner, count) } else { next(corner, count) }
+    lean = if way == :counterclockwise { track.pivots[corner].sweep } else { 0.0 }
   }
 }
 
