@@ -1,7 +1,8 @@
 // All that there is to say about a scene: each shape's resting places, and its roll from each tilt.
+import ./conditions { Conditions }
 import ./geometry { Point }
 import ./rests { Rest }
-import ./rolling { Conditions, InsideStop, OffTheLedge, Roll }
+import ./rolling { InsideStop, OffTheLedge, Roll }
 import ./scene { Scene }
 import ./shape { Shape }
 import ./slope { Slope }

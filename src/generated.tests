@@ -2,11 +2,11 @@
 // its tilt, corner and place alone, so nothing here relies on the track's angles or heights.
 import vectors { vec2 }
 import ./body { Body, Weight }
+import ./conditions { Conditions }
 import ./geometry { Point, Vector, to_mm }
 import ./hole { Hole }
 import ./outline { Outline }
 import ./pose { Pose }
-import ./rolling { Conditions }
 import ./samples { at, drilled }
 import ./side { Side }
 import ./slope { Slope }

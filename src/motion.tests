@@ -1,11 +1,12 @@
 // Compares rolls with a slow, finely stepped model of the same rules, which shows that a roll loses
 // only what its landings, its hits and the drag cost, and takes the time that it should.
+import ./conditions { Conditions }
 import ./generated { Drag, Pen, Sample, Tilt, clockwise, depth_of, on_ledge, total_energy }
 import ./forms
 import ./geometry { Vector }
 import ./outline { Outline }
 import ./pose { Pose }
-import ./rolling { Conditions, Hit }
+import ./rolling { Hit }
 import ./samples { block, plain }
 import ./side { Side }
 import ./stops { Stops }

@@ -1,8 +1,9 @@
 // Checks the rules of rolling on generated shapes, in the room's own coordinates.
+import ./conditions { Conditions }
 import ./generated { Drag, Pen, Percent, Sample, Tilt, depth_of, in_room, on_ledge, total_energy }
 import ./geometry { to_mm }
 import ./rests
-import ./rolling { Conditions, OffTheLedge, Roll }
+import ./rolling { OffTheLedge, Roll }
 import ./side { Side }
 import ./track { Track }
 

@@ -25,9 +25,9 @@ pub type Bounce = F64 where 0.0 <= it <= 1.0
 
 pub type Pose {
   pub readonly time: Amount,  // In seconds.
-  pub readonly corner: Int,   // The one that touches the ledge.
+  pub readonly corner: Int,   // The one that touches the right_end.
   pub readonly laps: Int,     // Whole turns, so that the tilt never jumps.
-  pub readonly place: Int,    // Nanometers from the ledge's left end to that corner.
+  pub readonly place: Int,    // Nanometers from the right_end's left end to that corner.
   pub readonly lean: Amount,
   // The energy of motion, as the millimeters that it could lift the balance point.
   pub readonly energy: Amount,
@@ -76,10 +76,10 @@ pub spec fn lies_on(pose: Pose, track: Track, edge: Int) -> Bool {
 }
 
 // The edge after the corner lies flat, and its far end is beyond the right end of the ledge.
-pub spec fn overhangs_right(pose: Pose, track: Track, ledge: Int) -> Bool {
+pub spec fn overhangs_right(pose: Pose, track: Track, right_end: Int) -> Bool {
   is_clear_of_ledge(pose, track)
     and pose.lean == track.pivots[pose.corner].sweep
-    and pose.place + track.edges[pose.corner].length > ledge
+    and pose.place + track.edges[pose.corner].length > right_end
 }
 
 // The edge before the corner lies flat, and its far end is beyond the left end of the ledge.
@@ -89,10 +89,10 @@ pub spec fn overhangs_left(pose: Pose, track: Track) -> Bool {
 }
 
 // Every corner that's at the level of the ledge has the ledge under it.
-pub spec fn is_supported(pose: Pose, track: Track, ledge: Int) -> Bool {
-  0 <= pose.place <= ledge
+pub spec fn is_supported(pose: Pose, track: Track, right_end: Int) -> Bool {
+  0 <= pose.place <= right_end
     and not overhangs_left(pose, track)
-    and not overhangs_right(pose, track, ledge)
+    and not overhangs_right(pose, track, right_end)
 }
 
 // The energy of motion that a body has at another lean if it loses none on the way: what it had,
@@ -276,14 +276,14 @@ pub fn Pose.flat_edge(self, track: Track) -> Int? {
 }
 
 // The end of the ledge that a flat edge sticks out over, if there is one.
-pub fn Pose.overhang(self, track: Track, ledge: Int) -> Side? {
+pub fn Pose.overhang(self, track: Track, right_end: Int) -> Side? {
   proved require is_clear_of_ledge(self, track)
-  claim (result == Side.right) == overhangs_right(self, track, ledge)
+  claim (result == Side.right) == overhangs_right(self, track, right_end)
   claim (result == Side.left) == overhangs_left(self, track)
 
   edge = try @flat_edge(track)
   length = track.edges[edge].length
-  if edge == @corner and @place + length > ledge { return :right }
+  if edge == @corner and @place + length > right_end { return :right }
   if edge != @corner and @place - length < 0 { :left } else { none }
 }
 

@@ -1,5 +1,6 @@
 // Rolls a body along the ledge until something ends the roll.
-import ./geometry { next, to_nanometers }
+import ./conditions { Conditions }
+import ./geometry { next }
 import ./pose {
   Amount, Pose, Swing, Way, finest_angle, gains_nothing, hand_over_moves_nothing, hands_over,
   is_clear_of_ledge, is_supported, lies_on, loses_nothing, overhangs_left, overhangs_right,
@@ -25,21 +26,6 @@ const step_size = 0.01
 // A pose is kept at least this often, in seconds and in radians.
 const frame_seconds = 1.0 / 60.0
 const frame_angle = 0.04
-
-pub data Conditions {
-  ledge: F64,       // Its length in millimeters.
-  start: F64,       // Millimeters from its left end to the balance point.
-  drag: Amount,     // How fast the turning dies away by itself, per second.
-  seconds: Amount,  // How long to watch.
-  stops: Stops = Stops {},
-}
-
-// Nanometers from the ledge's left end to its right one.
-pub fn Conditions.end(self) -> Int { to_nanometers(@ledge) }
-
-fn Conditions.leeway(self, track: Track, pose: Pose) -> Leeway {
-  @stops.leeway(track, pose.corner, pose.place, @end())
-}
 
 pub type Outcome = rests(edge: Int) | leans(Side) | balances | reaches_end(Side) | still_moving
 
@@ -95,14 +81,14 @@ pub fn roll(track: Track, conditions: Conditions, tilt: F64) -> Roll {
 
   // It starts where it's held, stays on the ledge, and ends as its outcome says.
   claim succeeds
-    == (is_supported(Pose.held(track, tilt, conditions.start), track, conditions.end())
+    == (is_supported(Pose.held(track, tilt, conditions.start), track, conditions.right_end())
       and stop_entered(Pose.held(track, tilt, conditions.start), track, conditions) is none)
   claim if succeeds {
     identical(result.poses[0], Pose.held(track, tilt, conditions.start))
   }
 
   claim if succeeds {
-    every each in result.poses { 0 <= each.place <= conditions.end() }
+    every each in result.poses { 0 <= each.place <= conditions.right_end() }
   }
 
   claim if succeeds {
@@ -110,15 +96,17 @@ pub fn roll(track: Track, conditions: Conditions, tilt: F64) -> Roll {
       result.outcome,
       result.poses[result.poses.size - 1],
       track,
-      conditions.end(),
+      conditions.right_end(),
       conditions.seconds,
     )
   }
 
-  ledge = conditions.end()
+  right_end = conditions.right_end()
   var now = Pose.held(track, tilt, conditions.start)
   if stop_entered(now, track, conditions) is some(side) { fail InsideStop { side } }
-  if not 0 <= now.place <= ledge or now.overhang(track, ledge) is not none { fail OffTheLedge {} }
+  if not 0 <= now.place <= right_end or now.overhang(track, right_end) is not none {
+    fail OffTheLedge {}
+  }
 
   var poses: List<Pose> = [now], first_hit: Hit? = none
   var leeway = conditions.leeway(track, now)
@@ -130,12 +118,12 @@ pub fn roll(track: Track, conditions: Conditions, tilt: F64) -> Roll {
       now.energy == spare_energy(poses[poses.size - 1], track.pivots[now.corner], now.lean)
     }
 
-    invariant 0 <= now.place <= ledge and every each in poses { 0 <= each.place <= ledge }
+    invariant 0 <= now.place <= right_end and every each in poses { 0 <= each.place <= right_end }
 
     // The leeway is this corner's, and no pose so far has gone beyond its own.
     invariant identical(leeway, conditions.leeway(track, now))
     invariant identical(leeway, conditions.leeway(track, poses[poses.size - 1]))
-    invariant is_sound(leeway, conditions.stops, track, now.corner, now.place, ledge)
+    invariant is_sound(leeway, conditions.stops, track, now.corner, now.place, right_end)
     invariant stops_short(poses[poses.size - 1], now, leeway)
     invariant every index in 1..poses.size {
       heeds_stops(
@@ -148,9 +136,9 @@ pub fn roll(track: Track, conditions: Conditions, tilt: F64) -> Roll {
     }
 
     invariant conditions.stops.left is none or not overhangs_left(now, track)
-    invariant conditions.stops.right is none or not overhangs_right(now, track, ledge)
+    invariant conditions.stops.right is none or not overhangs_right(now, track, right_end)
 
-    if ending(now, track, leeway, ledge, conditions.seconds) is some(outcome) {
+    if ending(now, track, leeway, right_end, conditions.seconds) is some(outcome) {
       keep(edit poses, now, track, conditions)
       prove every index in 1..poses.size {
         if poses[index].corner != poses[index - 1].corner {
@@ -179,7 +167,7 @@ pub fn roll(track: Track, conditions: Conditions, tilt: F64) -> Roll {
 
     // A turn ends at a touch, which comes before any landing beyond the stop.
     prove conditions.stops.left is none or not overhangs_left(now, track)
-    prove conditions.stops.right is none or not overhangs_right(now, track, ledge)
+    prove conditions.stops.right is none or not overhangs_right(now, track, right_end)
 
     // A hit comes before anything else that happens just then, whether a landing or an ending.
     if leeway.reached(now, ahead) is some(touch)
@@ -208,7 +196,7 @@ fn stop_entered(start: Pose, track: Track, conditions: Conditions) -> Side? {
   ] {
     if conditions.stops.bounce(side) is none { continue }
     if stops.is_inside(track, side, start.tilt(track), gap) { return side }
-    if start.overhang(track, conditions.end()) == side { return side }
+    if start.overhang(track, conditions.right_end()) == side { return side }
   }
 
   none
@@ -268,16 +256,16 @@ proof fn keeps_height(before: Pose, after: Pose, track: Track, conditions: Condi
 
 // The outcome is true of the last pose. A body only stays, on an edge or a corner, or is still
 // moving, if all that it stands on is on the ledge.
-spec fn ends_so(outcome: Outcome, last: Pose, track: Track, ledge: Int, seconds: F64) -> Bool {
+spec fn ends_so(outcome: Outcome, last: Pose, track: Track, right_end: Int, seconds: F64) -> Bool {
   match outcome {
     :reaches_end(:left) => overhangs_left(last, track)
-    :reaches_end(:right) => overhangs_right(last, track, ledge)
-    :rests(edge) => is_supported(last, track, ledge)
+    :reaches_end(:right) => overhangs_right(last, track, right_end)
+    :rests(edge) => is_supported(last, track, right_end)
       and lies_on(last, track, edge)
       and is_above_edge(track.slope, track.body, edge)
-    :leans(_) => is_supported(last, track, ledge) and not is_on_resting_place(last, track)
-    :balances => is_supported(last, track, ledge) and last.energy == 0.0
-    :still_moving => is_supported(last, track, ledge) and last.time >= seconds
+    :leans(_) => is_supported(last, track, right_end) and not is_on_resting_place(last, track)
+    :balances => is_supported(last, track, right_end) and last.energy == 0.0
+    :still_moving => is_supported(last, track, right_end) and last.time >= seconds
   }
 }
 
@@ -309,18 +297,18 @@ fn is_frame_due(last: Pose, now: Pose) -> Bool {
     or (now.lean - last.lean).abs() >= frame_angle
 }
 
-fn ending(now: Pose, track: Track, leeway: Leeway, ledge: Int, seconds: F64) -> Outcome? {
-  proved require is_clear_of_ledge(now, track) and 0 <= now.place <= ledge
+fn ending(now: Pose, track: Track, leeway: Leeway, right_end: Int, seconds: F64) -> Outcome? {
+  proved require is_clear_of_ledge(now, track) and 0 <= now.place <= right_end
   claim match result {
-    some(outcome) => ends_so(outcome, now, track, ledge, seconds)
-    none => is_supported(now, track, ledge)
+    some(outcome) => ends_so(outcome, now, track, right_end, seconds)
+    none => is_supported(now, track, right_end)
   }
 
   claim if result is some(:leans(side)) {
     is_against(now, leeway, side) and now.is_pressed(track, side)
   }
 
-  if now.overhang(track, ledge) is some(side) { return :reaches_end(side) }
+  if now.overhang(track, right_end) is some(side) { return :reaches_end(side) }
   held_by = Side.all.first_where(side => is_held(now, track, leeway, side))
   if now.flat_edge(track) is some(edge) and track.slope.stance(track.body, edge) != :tips {
     if held_by is not none or is_calm(now.energy, track, edge) { return :rests(edge) }

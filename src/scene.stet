@@ -1,6 +1,6 @@
 // Reads a scene file: the ledge's settings, and then the shapes to roll on it.
+import ./conditions { Conditions }
 import ./pose { Bounce }
-import ./rolling { Conditions }
 import ./shape { Shape }
 import ./side { Side }
 import ./slope { Degrees, Slope }

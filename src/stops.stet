@@ -32,14 +32,15 @@ pub data Touch { lean: Amount, height: F64 }
 // stop.
 pub data Leeway { left: Touch?, right: Touch? }
 
-// For the corner `corner`, which is `place` nanometers along a ledge of `ledge`.
-pub fn Stops.leeway(self, track: Track, corner: Int, place: Int, ledge: Int) -> Leeway {
+// For the corner `corner`, which is at `place`. That and `right_end` are in nanometers from the
+// ledge's left end.
+pub fn Stops.leeway(self, track: Track, corner: Int, place: Int, right_end: Int) -> Leeway {
   require 0 <= corner < track.pivots.size
-  claim is_sound(result, self, track, corner, place, ledge)
+  claim is_sound(result, self, track, corner, place, right_end)
 
   Leeway {
     left: if @left is none { none } else { touch(track, corner, :left, place) },
-    right: if @right is none { none } else { touch(track, corner, :right, ledge - place) },
+    right: if @right is none { none } else { touch(track, corner, :right, right_end - place) },
   }
 }
 
@@ -50,7 +51,7 @@ pub spec fn is_sound(
   track: Track,
   corner: Int,
   place: Int,
-  ledge: Int,
+  right_end: Int,
 ) -> Bool {
   0 <= corner < track.pivots.size
     and (if stops.left is none {
@@ -61,7 +62,7 @@ pub spec fn is_sound(
     and (if stops.right is none {
       leeway.right is none
     } else {
-      is_in_time(leeway.right, track, corner, :right, ledge - place)
+      is_in_time(leeway.right, track, corner, :right, right_end - place)
     })
 }
 

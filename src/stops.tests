@@ -1,10 +1,11 @@
 // Checks the rules for stops, by looking at every corner of a shape. Those that hold of every pose
 // of a roll are in physics.tests.
+import ./conditions { Conditions }
 import ./generated { Pen, Percent, Sample, Tilt, depth_of, in_room, on_ledge }
 import ./outline { Outline }
 import ./pose { Pose }
 import ./rests
-import ./rolling { Conditions, InsideStop }
+import ./rolling { InsideStop }
 import ./samples { block, plain, points }
 
 const slack = 2e-6  // Millimeters. Places are rounded to a nanometer.
