@@ -2,6 +2,7 @@
 import markup
 import vectors { vec2 }
 import ./figure
+import ./movement { has_moved }
 import ./numerals { number }
 import ./pose { Pose }
 import ./rolling { Roll }
@@ -14,7 +15,7 @@ const plot_height = 42.0
 
 // A roll that never moved has nothing to chart.
 pub fn draw(track: Track, roll: Roll, timeline: Timeline) -> Html {
-  if not roll.has_moved(track) { return "" }
+  if not has_moved(roll, track) { return "" }
 
   tilt = chart(
     roll,

@@ -1,8 +1,8 @@
 // A scene and its mirror image have to get mirrored answers, which catches a slip that's made on
 // only one side: at one end of the ledge, or while rolling one way.
+import ./ending { Outcome }
 import ./exhibit { Exhibit, Study }
 import ./generated { Drag, Pen, Percent, Sample, Tilt, on_ledge }
-import ./rolling { Outcome }
 import ./samples { block, plain }
 import ./scene
 import ./scenes { lines_of }

@@ -1,5 +1,6 @@
 // However a roll ends, its line has to tell of any motion that could be seen.
 import ./generated { Drag, Incline, Tilt, on_ledge }
+import ./movement { reversals }
 import ./report
 import ./scenes { study_of }
 
@@ -25,7 +26,7 @@ fn check_line(text: Str) {
   distance =
     number_before(line, " mm to the right") else -(number_before(line, " mm to the left") else 0.0)
   expect distance.is_near(along[1] - along[0], 0.051)
-  expect line.contains("having rocked") == (roll.reversals(track, 1.0.to_radians()) > 0)
+  expect line.contains("having rocked") == (reversals(roll, track, 1.0.to_radians()) > 0)
   if is_over {
     turn = roll.last().tilt(track).to_degrees()
     expect number_before(line, "° after") is some(tilt)

@@ -3,6 +3,7 @@ import printf
 import unicode
 import ./exhibit { Exhibit, Run, Study }
 import ./geometry { Point, next }
+import ./movement { has_moved, reversals }
 import ./numerals { number }
 import ./rests { Rest, tilt_places }
 import ./side { Side }
@@ -124,11 +125,12 @@ pub fn outcome(run: Run, track: Track) -> Text {
   corner = last.corner + 1
   warning = if run.roll.outcome == :balances { ", until anything touches it" } else { "" }
   verdict = match run.roll.outcome {
-    :rests(edge) if not run.roll.has_moved(track) => return "stays at rest on edge {edge + 1}."
+    :rests(edge) if not has_moved(run.roll, track) => return "stays at rest on edge {edge + 1}."
     :rests(edge) => "rests on edge {edge + 1} at {tilt(track.tilt_on(edge))} after {time}"
-    :leans(side) if not run.roll.has_moved(track) => return "stays leaning on the {side.name} stop."
+    :leans(side) if not has_moved(run.roll, track) =>
+      return "stays leaning on the {side.name} stop."
     :leans(side) => "leans on the {side.name} stop at {tilt(last.tilt(track))} after {time}"
-    :balances if not run.roll.has_moved(track) => return "balances on corner {corner}{warning}."
+    :balances if not has_moved(run.roll, track) => return "balances on corner {corner}{warning}."
     :balances => "balances on corner {corner} at {tilt(last.tilt(track))} after {time}"
     :reaches_end(side) => "reaches the {side.name} end after {time}"
     :still_moving => "is still moving after {time}"
@@ -140,7 +142,7 @@ pub fn outcome(run: Run, track: Track) -> Text {
 // It's none if the shape hit no stop, or never moved visibly.
 pub fn first_hit(run: Run, track: Track) -> Text? {
   hit = try run.roll.first_hit
-  if not run.roll.has_moved(track) { return none }
+  if not has_moved(run.roll, track) { return none }
   impact = "at {number(hit.speed, 0)} mm/s, {number(hit.height, 1)} mm above the ledge"
   "First hits the {hit.side.name} stop after {hit.time.to_fixed(2)} s, {impact}."
 }
@@ -155,7 +157,7 @@ fn travel(run: Run, track: Track) -> Text {
 
 // Tremors of under a degree aren't counted.
 fn rocking(run: Run, track: Track) -> Text {
-  match run.roll.reversals(track, 1.0.to_radians()) {
+  match reversals(run.roll, track, 1.0.to_radians()) {
     0 => ""
     1 => ", having rocked back once"
     count => ", having rocked {count} times"

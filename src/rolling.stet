@@ -1,27 +1,17 @@
 // Rolls a body along the ledge until something ends the roll.
 import ./conditions { Conditions }
-import ./geometry { next }
+import ./ending { Outcome, ends_so }
 import ./pose {
-  Pose, Way, gains_nothing, hand_over_moves_nothing, hands_over, is_clear_of_ledge, is_supported,
-  lies_on, loses_nothing, overhangs_left, overhangs_right, rebounds, share_edge, spare_energy,
-  stays_put,
+  Pose, gains_nothing, hand_over_moves_nothing, hands_over, is_clear_of_ledge, is_supported,
+  loses_nothing, overhangs_left, overhangs_right, rebounds, share_edge, spare_energy, stays_put,
 }
 import ./side { Side }
-import ./slope { is_above_edge }
 import ./stepping { frame_seconds, next_swing, spin }
 import ./stops { Leeway, Stops, is_against, is_sound, stops_short }
-import ./terrain { Stretch }
 import ./track { Track }
-
-// A body that's trapped on an edge or against a stop stays there once it can't rock by this many
-// radians, which is about a twentieth of a degree. Without a cutoff, it would land or hit
-// infinitely often.
-const smallest_rock = 0.001
 
 // A pose is kept at least this often, in radians, as well as once a frame.
 const frame_angle = 0.04
-
-pub type Outcome = rests(edge: Int) | leans(Side) | balances | reaches_end(Side) | still_moving
 
 // `speed` is how fast the touching point was going toward the wall, in millimeters per second, and
 // `height` is its millimeters above the ledge.
@@ -132,7 +122,7 @@ pub fn roll(track: Track, conditions: Conditions, tilt: F64) -> Roll {
     invariant conditions.stops.left is none or not overhangs_left(now, track)
     invariant conditions.stops.right is none or not overhangs_right(now, track, right_end)
 
-    if ending(now, track, leeway, right_end, conditions.seconds) is some(outcome) {
+    if ending.find(now, track, leeway, right_end, conditions.seconds) is some(outcome) {
       keep(edit poses, now, track, conditions)
       prove every index in 1..poses.size {
         if poses[index].corner != poses[index - 1].corner {
@@ -248,27 +238,6 @@ proof fn keeps_height(before: Pose, after: Pose, track: Track, conditions: Condi
   if share_edge(after, before, track) { hand_over_moves_nothing(after, before, track) }
 }
 
-// The outcome is true of the last pose. A body only stays, on an edge or a corner, or is still
-// moving, if all that it stands on is on the ledge.
-spec fn ends_so(outcome: Outcome, last: Pose, track: Track, right_end: Int, seconds: F64) -> Bool {
-  match outcome {
-    :reaches_end(:left) => overhangs_left(last, track)
-    :reaches_end(:right) => overhangs_right(last, track, right_end)
-    :rests(edge) => is_supported(last, track, right_end)
-      and lies_on(last, track, edge)
-      and is_above_edge(track.slope, track.body, edge)
-    :leans(_) => is_supported(last, track, right_end) and not is_on_resting_place(last, track)
-    :balances => is_supported(last, track, right_end) and last.energy == 0.0
-    :still_moving => is_supported(last, track, right_end) and last.time >= seconds
-  }
-}
-
-spec fn is_on_resting_place(pose: Pose, track: Track) -> Bool {
-  any edge in 0..track.edges.size {
-    lies_on(pose, track, edge) and is_above_edge(track.slope, track.body, edge)
-  }
-}
-
 fn keep(edit poses: List<Pose>, now: Pose, track: Track, conditions: Conditions) {
   proved require is_unbroken(poses, track, conditions) and is_clear_of_ledge(now, track)
   proved require follows(poses[poses.size - 1], now, track, conditions)
@@ -291,69 +260,5 @@ fn is_frame_due(last: Pose, now: Pose) -> Bool {
     or (now.lean - last.lean).abs() >= frame_angle
 }
 
-fn ending(now: Pose, track: Track, leeway: Leeway, right_end: Int, seconds: F64) -> Outcome? {
-  proved require is_clear_of_ledge(now, track) and 0 <= now.place <= right_end
-  claim match result {
-    some(outcome) => ends_so(outcome, now, track, right_end, seconds)
-    none => is_supported(now, track, right_end)
-  }
-
-  claim if result is some(:leans(side)) {
-    is_against(now, leeway, side) and now.is_pressed(track, side)
-  }
-
-  if now.overhang(track, right_end) is some(side) { return :reaches_end(side) }
-  held_by = Side.all.first_where(side => is_held(now, track, leeway, side))
-  if now.flat_edge(track) is some(edge) and track.slope.stance(track.body, edge) != :tips {
-    if held_by is not none or is_calm(now.energy, track, edge) { return :rests(edge) }
-  }
-
-  if held_by is some(side) { return :leans(side) }
-  if now.is_balanced(track) { return :balances }
-  if now.time >= seconds { :still_moving } else { none }
-}
-
-// Whether the body's weight presses it against that stop, and it can't turn back visibly.
-fn is_held(now: Pose, track: Track, leeway: Leeway, side: Side) -> Bool {
-  proved require is_clear_of_ledge(now, track)
-
-  if leeway.reached(now, side) is none or not now.is_pressed(track, side) { return false }
-  now.energy == 0.0
-    or now.energy < Stretch.turning(track, now, Way.away_from(side), smallest_rock).highest
-}
-
-// Whether this energy is too little to tip the body off the edge, or to rock it visibly.
-fn is_calm(energy: F64, track: Track, edge: Int) -> Bool {
-  left = track.pivots[edge]
-  right = track.pivots[next(edge, track.pivots.size)]
-  to_left = left.climb(left.sweep, max(left.sweep - smallest_rock, 0.0))
-  to_right = right.climb(0.0, min(smallest_rock, right.sweep))
-  energy == 0.0 or energy < min(to_left, to_right)
-}
-
 pub fn Roll.first(self) -> Pose { @poses[0] }
 pub fn Roll.last(self) -> Pose { @poses[@poses.size - 1] }
-
-// Whether the body ever turned visibly. A tilt that misses an edge only by the rounding of its
-// corners makes it move, but not by this much.
-pub fn Roll.has_moved(self, track: Track) -> Bool {
-  start = @first().tilt(track)
-  @poses.any(each => (each.tilt(track) - start).abs() >= smallest_rock)
-}
-
-// How many times the body turned back, after a swing of at least `least` radians, by as much again.
-pub fn Roll.reversals(self, track: Track, least: F64) -> Int {
-  var count = 0, sign = 0.0, farthest = @first().tilt(track)
-  for each in @poses {
-    change = each.tilt(track) - farthest
-    if change * sign > 0.0 {
-      farthest += change
-    } else if change.abs() >= least {
-      if sign != 0.0 { count += 1 }
-      sign = change.sign()
-      farthest += change
-    }
-  }
-
-  count
-}

@@ -97,15 +97,6 @@ test "a weighted wheel rocks with the textbook period" {
   expect far_side.tilt(track).is_near(-0.1, 0.001)
 }
 
-// A landing leaves 0.72 of the energy, so the swings are 16.4°, 10.7°, 7.3°, 5.1° and so on.
-test "only swings that are wide enough count as rocking" {
-  track = plain(block(20.0, 60.0), 0.0)
-  rolled = roll(track, no_drag, 10.0.to_radians())
-  expect rolled.reversals(track, 12.0.to_radians()) == 0
-  expect rolled.reversals(track, 7.0.to_radians()) == 2
-  expect rolled.reversals(track, 5.0.to_radians()) == 3
-}
-
 test "a roll ends even if rounding has put the balance point outside the outline" {
   outline = Outline(points([(0.000002, -50.0), (0.0, 0.000001), (0.0, 24.904)]))
   body = Body(outline, 0.000001, [Weight { grams: 50.0, at: at(0.000002, -50.0) }])
