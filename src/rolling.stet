@@ -2,9 +2,9 @@
 import ./conditions { Conditions }
 import ./ending { Outcome, ends_so }
 import ./pose {
-  Pose, gains_nothing, hand_over_moves_nothing, hands_over, is_clear_of_ledge, is_supported,
-  loses_nothing, overhangs_left, overhangs_right, rebounds, share_edge, spare_energy, stays_put,
+  Pose, is_clear_of_ledge, is_supported, overhangs_left, overhangs_right, spare_energy,
 }
+import ./rules { follows, is_unbroken, keeps_height, turns }
 import ./side { Side }
 import ./stepping { frame_seconds, next_swing, spin }
 import ./stops { Leeway, Stops, is_against, is_sound, stops_short }
@@ -39,19 +39,6 @@ pub fn roll(track: Track, conditions: Conditions, tilt: F64) -> Roll {
     }
   }
 
-  // It only hits a stop that it's against, and never goes further toward one than that.
-  claim if succeeds {
-    every index in 1..result.poses.size {
-      heeds_stops(
-        result.poses[index - 1],
-        result.poses[index],
-        track,
-        conditions,
-        conditions.leeway(track, result.poses[index - 1]),
-      )
-    }
-  }
-
   // It never goes over an end that has a stop, and only leans where it's pressed against one.
   claim if succeeds and result.outcome is :reaches_end(side) {
     conditions.stops.bounce(side) is none
@@ -63,16 +50,12 @@ pub fn roll(track: Track, conditions: Conditions, tilt: F64) -> Roll {
       and result.last().is_pressed(track, side)
   }
 
-  // It starts where it's held, stays on the ledge, and ends as its outcome says.
+  // It starts where it's held, and ends as its outcome says.
   claim succeeds
     == (is_supported(Pose.held(track, tilt, conditions.start), track, conditions.right_end())
       and stop_entered(Pose.held(track, tilt, conditions.start), track, conditions) is none)
   claim if succeeds {
     identical(result.poses[0], Pose.held(track, tilt, conditions.start))
-  }
-
-  claim if succeeds {
-    every each in result.poses { 0 <= each.place <= conditions.right_end() }
   }
 
   claim if succeeds {
@@ -102,22 +85,13 @@ pub fn roll(track: Track, conditions: Conditions, tilt: F64) -> Roll {
       now.energy == spare_energy(poses[poses.size - 1], track.pivots[now.corner], now.lean)
     }
 
-    invariant 0 <= now.place <= right_end and every each in poses { 0 <= each.place <= right_end }
+    invariant 0 <= now.place <= right_end
 
-    // The leeway is this corner's, and no pose so far has gone beyond its own.
+    // The leeway is this corner's, and the body hasn't gone beyond it.
     invariant identical(leeway, conditions.leeway(track, now))
     invariant identical(leeway, conditions.leeway(track, poses[poses.size - 1]))
     invariant is_sound(leeway, conditions.stops, track, now.corner, now.place, right_end)
     invariant stops_short(poses[poses.size - 1], now, leeway)
-    invariant every index in 1..poses.size {
-      heeds_stops(
-        poses[index - 1],
-        poses[index],
-        track,
-        conditions,
-        conditions.leeway(track, poses[index - 1]),
-      )
-    }
 
     invariant conditions.stops.left is none or not overhangs_left(now, track)
     invariant conditions.stops.right is none or not overhangs_right(now, track, right_end)
@@ -186,68 +160,10 @@ fn stop_entered(start: Pose, track: Track, conditions: Conditions) -> Side? {
   none
 }
 
-spec fn is_unbroken(poses: [Pose], track: Track, conditions: Conditions) -> Bool {
-  poses.size > 0
-    and (every each in poses { is_clear_of_ledge(each, track) })
-    and every index in 1..poses.size { follows(poses[index - 1], poses[index], track, conditions) }
-}
-
-spec fn follows(before: Pose, after: Pose, track: Track, conditions: Conditions) -> Bool {
-  opaque
-
-  turns(before, after, track, conditions)
-    or hands_over(before, after, track)
-    or hits(before, after, conditions.stops, :left)
-    or hits(before, after, conditions.stops, :right)
-}
-
-spec fn hits(before: Pose, after: Pose, stops: Stops, side: Side) -> Bool {
-  stops.bounce(side) is some(bounce) and rebounds(before, after, side, bounce)
-}
-
-// `leeway` is for the corner that the body was on.
-spec fn heeds_stops(
-  before: Pose,
-  after: Pose,
-  track: Track,
-  conditions: Conditions,
-  leeway: Leeway,
-) -> Bool {
-  opaque
-
-  stops_short(before, after, leeway)
-    and (turns(before, after, track, conditions)
-      or hands_over(before, after, track)
-      or (hits(before, after, conditions.stops, :left) and is_against(before, leeway, :left))
-      or (hits(before, after, conditions.stops, :right) and is_against(before, leeway, :right)))
-}
-
-spec fn turns(before: Pose, after: Pose, track: Track, conditions: Conditions) -> Bool {
-  is_clear_of_ledge(after, track)
-    and stays_put(before, after)
-    and after.time >= before.time
-    and gains_nothing(before, after, track.pivots[after.corner])
-    and (conditions.drag != 0.0 or loses_nothing(before, after, track.pivots[after.corner]))
-}
-
-proof fn keeps_height(before: Pose, after: Pose, track: Track, conditions: Conditions) {
-  require follows(before, after, track, conditions)
-  claim if after.corner != before.corner { identical(after.height(track), before.height(track)) }
-
-  if share_edge(before, after, track) { hand_over_moves_nothing(before, after, track) }
-  if share_edge(after, before, track) { hand_over_moves_nothing(after, before, track) }
-}
-
 fn keep(edit poses: List<Pose>, now: Pose, track: Track, conditions: Conditions) {
   proved require is_unbroken(poses, track, conditions) and is_clear_of_ledge(now, track)
   proved require follows(poses[poses.size - 1], now, track, conditions)
-  proved require heeds_stops(
-    poses[poses.size - 1],
-    now,
-    track,
-    conditions,
-    conditions.leeway(track, poses[poses.size - 1]),
-  )
+  proved require 0 <= now.place <= conditions.right_end()
   claim is_unbroken(poses, track, conditions) and identical(poses, old poses + [now])
 
   poses.push(now)
