@@ -44,7 +44,13 @@ spec fn is_on_resting_place(pose: Pose, track: Track) -> Bool {
 }
 
 // It's none if the roll goes on. `seconds` is how long to watch.
-pub fn find(now: Pose, track: Track, leeway: Leeway, right_end: Int, seconds: F64) -> Outcome? {
+pub inline fn find(
+  now: Pose,
+  track: Track,
+  leeway: Leeway,
+  right_end: Int,
+  seconds: F64,
+) -> Outcome? {
   proved require is_clear_of_ledge(now, track) and 0 <= now.place <= right_end
   claim match result {
     some(outcome) => ends_so(outcome, now, track, right_end, seconds)

@@ -6,11 +6,12 @@ import ./forms
 import ./geometry { Vector }
 import ./outline { Outline }
 import ./pose { Pose }
-import ./rolling { Hit }
+import ./progress { Hit }
 import ./samples { block, plain }
 import ./side { Side }
 import ./stops { Stops }
 import ./track { Track }
+import ./rolling
 
 const gravity = 9810.0
 

@@ -296,7 +296,13 @@ pub fn Pose.height(self, track: Track) -> F64 {
 // ahead allow. The swing comes from a numerical method that can err either way, so the energy isn't
 // taken from it. It's reckoned from `since`, an earlier pose on this corner, so that it's right
 // across many small steps.
-pub fn Pose.turn(edit self, track: Track, since: Pose, swing: Swing, touch_lean: Amount? = none) {
+pub inline fn Pose.turn(
+  edit self,
+  track: Track,
+  since: Pose,
+  swing: Swing,
+  touch_lean: Amount? = none,
+) {
   proved require is_clear_of_ledge(self, track)
   proved require gains_nothing(since, self, track.pivots[@corner])
   proved require (touch_lean else 0.0) <= track.pivots[@corner].sweep
@@ -355,7 +361,7 @@ fn Pose.spare(self, pivot: Pivot, lean: F64) -> F64 {
 }
 
 // The energy of motion that would be left at this lean. It's negative if the body can't get there.
-fn Pose.energy_at(self, pivot: Pivot, losses: Losses, lean: F64) -> F64 {
+inline fn Pose.energy_at(self, pivot: Pivot, losses: Losses, lean: F64) -> F64 {
   claim if result >= 0.0 { result <= spare_energy(self, pivot, lean) }
   claim if losses.is_nothing() { identical(result, spare_energy(self, pivot, lean)) }
 

@@ -1,21 +1,13 @@
-// Rolls a body along the ledge until something ends the roll.
+// Rolls a body along the ledge until something ends the roll. Each step is in progress.stet, and
+// the rules that the poses keep are in rules.stet.
 import ./conditions { Conditions }
 import ./ending { Outcome, ends_so }
-import ./pose {
-  Pose, is_clear_of_ledge, is_supported, overhangs_left, overhangs_right, spare_energy,
-}
-import ./rules { follows, is_unbroken, keeps_height, turns }
+import ./pose { Pose, is_clear_of_ledge, is_supported }
+import ./progress { Hit, Progress }
+import ./rules { is_unbroken, keeps_heights }
 import ./side { Side }
-import ./stepping { frame_seconds, next_swing, spin }
-import ./stops { Leeway, Stops, is_against, is_sound, stops_short }
+import ./stops { is_against }
 import ./track { Track }
-
-// A pose is kept at least this often, in radians, as well as once a frame.
-const frame_angle = 0.04
-
-// `speed` is how fast the touching point was going toward the wall, in millimeters per second, and
-// `height` is its millimeters above the ledge.
-pub data Hit { side: Side, time: F64, speed: F64, height: F64 }
 
 // Between one pose and the next, the body turns on one corner, passes to a neighbor or turns back
 // from a stop.
@@ -29,7 +21,14 @@ pub type OffTheLedge {}
 pub data InsideStop { side: Side }
 
 pub fn roll(track: Track, conditions: Conditions, tilt: F64) -> Roll {
-  // Nothing slips, skips or gains energy, and a hand-over leaves the balance point's height alone.
+  // It starts where it's held, and only fails if that's off the ledge or inside a stop.
+  spec held = Pose.held(track, tilt, conditions.start)
+  claim if succeeds { identical(result.poses[0], held) }
+  claim succeeds
+    == (is_supported(held, track, conditions.right_end())
+      and stop_entered(held, track, conditions) is none)
+
+  // Every pose keeps the rules, and a hand-over leaves the balance point's height alone.
   claim if succeeds { is_unbroken(result.poses, track, conditions) }
   claim if succeeds {
     every index in 1..result.poses.size {
@@ -39,7 +38,12 @@ pub fn roll(track: Track, conditions: Conditions, tilt: F64) -> Roll {
     }
   }
 
-  // It never goes over an end that has a stop, and only leans where it's pressed against one.
+  // It ends as its outcome says. It never goes over an end that has a stop, and only leans where
+  // it's pressed against one.
+  claim if succeeds {
+    ends_so(result.outcome, result.last(), track, conditions.right_end(), conditions.seconds)
+  }
+
   claim if succeeds and result.outcome is :reaches_end(side) {
     conditions.stops.bounce(side) is none
   }
@@ -50,96 +54,27 @@ pub fn roll(track: Track, conditions: Conditions, tilt: F64) -> Roll {
       and result.last().is_pressed(track, side)
   }
 
-  // It starts where it's held, and ends as its outcome says.
-  claim succeeds
-    == (is_supported(Pose.held(track, tilt, conditions.start), track, conditions.right_end())
-      and stop_entered(Pose.held(track, tilt, conditions.start), track, conditions) is none)
-  claim if succeeds {
-    identical(result.poses[0], Pose.held(track, tilt, conditions.start))
-  }
+  var progress = Progress(track, conditions, starting_pose(track, conditions, tilt))
+  loop {
+    if progress.outcome() is some(outcome) {
+      progress.keep_now()
+      proof keeps_heights(progress.poses, track, conditions)
+      return Roll { poses: progress.poses, outcome, first_hit: progress.first_hit }
+    }
 
-  claim if succeeds {
-    ends_so(
-      result.outcome,
-      result.poses[result.poses.size - 1],
-      track,
-      conditions.right_end(),
-      conditions.seconds,
-    )
+    progress.step()
   }
+}
 
+fn starting_pose(track: Track, conditions: Conditions, tilt: F64) -> Pose {
   right_end = conditions.right_end()
-  var now = Pose.held(track, tilt, conditions.start)
-  if stop_entered(now, track, conditions) is some(side) { fail InsideStop { side } }
-  if not 0 <= now.place <= right_end or now.overhang(track, right_end) is not none {
+  start = Pose.held(track, tilt, conditions.start)
+  if stop_entered(start, track, conditions) is some(side) { fail InsideStop { side } }
+  if not 0 <= start.place <= right_end or start.overhang(track, right_end) is not none {
     fail OffTheLedge {}
   }
 
-  var poses: List<Pose> = [now], first_hit: Hit? = none
-  var leeway = conditions.leeway(track, now)
-  loop {
-    // The poses that weren't kept only turned on the last kept corner, so the record has no gap.
-    invariant is_unbroken(poses, track, conditions) and is_clear_of_ledge(now, track)
-    invariant turns(poses[poses.size - 1], now, track, conditions)
-    invariant if conditions.drag == 0.0 {
-      now.energy == spare_energy(poses[poses.size - 1], track.pivots[now.corner], now.lean)
-    }
-
-    invariant 0 <= now.place <= right_end
-
-    // The leeway is this corner's, and the body hasn't gone beyond it.
-    invariant identical(leeway, conditions.leeway(track, now))
-    invariant identical(leeway, conditions.leeway(track, poses[poses.size - 1]))
-    invariant is_sound(leeway, conditions.stops, track, now.corner, now.place, right_end)
-    invariant stops_short(poses[poses.size - 1], now, leeway)
-
-    invariant conditions.stops.left is none or not overhangs_left(now, track)
-    invariant conditions.stops.right is none or not overhangs_right(now, track, right_end)
-
-    if ending.find(now, track, leeway, right_end, conditions.seconds) is some(outcome) {
-      keep(edit poses, now, track, conditions)
-      prove every index in 1..poses.size {
-        if poses[index].corner != poses[index - 1].corner {
-          identical(poses[index].height(track), poses[index - 1].height(track))
-        }
-      } by {
-        keeps_height(poses[index - 1], poses[index], track, conditions)
-      }
-
-      return Roll { poses, outcome, first_hit }
-    }
-
-    ahead = now.heading(track).toward
-    touch_lean = leeway.toward(ahead)?.lean
-    room = now.room(track, touch_lean)
-    if room > 0.0 {
-      last = poses[poses.size - 1]
-      now.turn(track, last, next_swing(now, track, room, conditions), touch_lean)
-      if is_frame_due(last, now) { keep(edit poses, now, track, conditions) }
-    } else if touch_lean is none {
-      keep(edit poses, now, track, conditions)
-      now.hand_over(track)
-      keep(edit poses, now, track, conditions)
-      leeway = conditions.leeway(track, now)
-    }
-
-    // A turn ends at a touch, which comes before any landing beyond the stop.
-    prove conditions.stops.left is none or not overhangs_left(now, track)
-    prove conditions.stops.right is none or not overhangs_right(now, track, right_end)
-
-    // A hit comes before anything else that happens just then, whether a landing or an ending.
-    if leeway.reached(now, ahead) is some(touch)
-        and conditions.stops.bounce(ahead) is some(bounce) {
-      if first_hit is none {
-        speed = spin(now, track) * touch.height
-        first_hit = Hit { side: ahead, time: now.time, speed, height: touch.height }
-      }
-
-      keep(edit poses, now, track, conditions)
-      now.rebound(ahead, bounce)
-      keep(edit poses, now, track, conditions)
-    }
-  }
+  start
 }
 
 // The stop that a starting pose is inside, if any. It's measured from the scene's own start, which
@@ -158,22 +93,6 @@ fn stop_entered(start: Pose, track: Track, conditions: Conditions) -> Side? {
   }
 
   none
-}
-
-fn keep(edit poses: List<Pose>, now: Pose, track: Track, conditions: Conditions) {
-  proved require is_unbroken(poses, track, conditions) and is_clear_of_ledge(now, track)
-  proved require follows(poses[poses.size - 1], now, track, conditions)
-  proved require 0 <= now.place <= conditions.right_end()
-  claim is_unbroken(poses, track, conditions) and identical(poses, old poses + [now])
-
-  poses.push(now)
-}
-
-fn is_frame_due(last: Pose, now: Pose) -> Bool {
-  is_turning_back = now.energy == 0.0 and (now.lean != last.lean or last.energy != 0.0)
-  is_turning_back
-    or now.time - last.time >= frame_seconds
-    or (now.lean - last.lean).abs() >= frame_angle
 }
 
 pub fn Roll.first(self) -> Pose { @poses[0] }

@@ -5,6 +5,7 @@ import ./geometry { to_mm }
 import ./outline { Outline }
 import ./samples { at, block, drilled, plain, points, weighted_toy }
 import ./slope { Slope }
+import ./stops { Stops }
 
 const usual = Conditions { ledge: 1000.0, start: 300.0, drag: 0.5, seconds: 30.0 }
 const no_drag = Conditions { ..usual, drag: 0.0 }

@@ -1,4 +1,4 @@
-// The rules that a roll's poses keep, as the claims in rolling.stet use them. Nothing here is run.
+// The rules that a roll's poses keep, for claims to use. Nothing here is run.
 import ./conditions { Conditions }
 import ./pose {
   Pose, gains_nothing, hand_over_moves_nothing, hands_over, is_clear_of_ledge, loses_nothing,
@@ -44,7 +44,19 @@ spec fn hits(before: Pose, after: Pose, stops: Stops, leeway: Leeway, side: Side
     and rebounds(before, after, side, bounce)
 }
 
-pub proof fn keeps_height(before: Pose, after: Pose, track: Track, conditions: Conditions) {
+// Where the contact passes from one corner to another, the balance point stays at its height.
+pub proof fn keeps_heights(poses: [Pose], track: Track, conditions: Conditions) {
+  require is_unbroken(poses, track, conditions)
+  claim every index in 1..poses.size {
+    if poses[index].corner != poses[index - 1].corner {
+      identical(poses[index].height(track), poses[index - 1].height(track))
+    }
+  } by {
+    keeps_height(poses[index - 1], poses[index], track, conditions)
+  }
+}
+
+proof fn keeps_height(before: Pose, after: Pose, track: Track, conditions: Conditions) {
   require follows(before, after, track, conditions)
   claim if after.corner != before.corner { identical(after.height(track), before.height(track)) }
 

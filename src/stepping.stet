@@ -20,7 +20,7 @@ pub fn spin(now: Pose, track: Track) -> F64 {
 
 // One step of the equation of motion. It's cut short where the body runs out of room or turns back,
 // so the body only goes one way within it. Speeds and angles are measured along that way.
-pub fn next_swing(now: Pose, track: Track, room: F64, conditions: Conditions) -> Swing {
+pub inline fn next_swing(now: Pose, track: Track, room: F64, conditions: Conditions) -> Swing {
   claim if conditions.drag == 0.0 { result.resistance == 0.0 }
 
   pivot = now.pivot(track)
@@ -54,7 +54,7 @@ pub fn next_swing(now: Pose, track: Track, room: F64, conditions: Conditions) ->
 }
 
 // Exact for a constant pull, so that it stays stable however strong the drag is.
-fn speed_after(speed: F64, pull: F64, drag: F64, seconds: F64) -> F64 {
+inline fn speed_after(speed: F64, pull: F64, drag: F64, seconds: F64) -> F64 {
   if drag == 0.0 { return speed + pull * seconds }
   speed - (pull / drag - speed) * (-drag * seconds).expm1()
 }
