@@ -57,13 +57,16 @@ pub fn Mark.draw(self) -> Html {
   match self {
     :weight(at) => dot("weight", at, @radius())
     :pen(at, trace) => dot("pen {ink(trace)}", at, @radius())
-    :balance_point => quartered_dot(@radius())
+    :balance_point => balance_mark
   }
 }
 
 fn dot(class: Str, center: Vector, radius: F64) -> Html {
   "<circle class='{class}' cx='{pixels(center.x)}' cy='{pixels(center.y)}' r='{pixels(radius)}'/>\n"
 }
+
+// It's the same in every figure, so it's only written out once.
+const balance_mark: Html = quartered_dot(Mark.balance_point.radius())
 
 // The usual mark for a center of gravity: a circle with two of its quarters filled.
 fn quartered_dot(radius: F64) -> Html {
@@ -73,12 +76,11 @@ fn quartered_dot(radius: F64) -> Html {
 }
 
 // In the order that they're drawn.
-pub fn marks(study: Study, scale: F64) -> List<Mark> {
+pub fn each_mark(study: Study, scale: F64, visit: fn(Mark)) {
   body = study.track.body
-  var found = body.weights.map(weight => Mark.weight(spot(body, weight.at, scale)))
-  for trace, point in study.traces { found.push(:pen(spot(body, point, scale), trace)) }
-  found.push(:balance_point)
-  found
+  for weight in body.weights { visit(:weight(spot(body, weight.at, scale))) }
+  for trace, point in study.traces { visit(:pen(spot(body, point, scale), trace)) }
+  visit(:balance_point)
 }
 
 fn hole_radius(hole: Hole, scale: F64) -> F64 { (to_mm(hole.diameter) * scale / 2.0).round_to(2) }
@@ -108,11 +110,11 @@ fn rim(body: Body, hole: Hole, scale: F64) -> Html {
 pub fn draw(study: Study, scale: F64) -> Html {
   body = study.track.body
   var drawn = List<Html>()
-  for mark in marks(study, scale) {
+  each_mark(study, scale, mark => {
     // Each traced point is on a spoke, which shows a round body turning.
     if mark is :pen(tip, _) { drawn.push(line("spoke", vec2(0.0, 0.0), tip)) }
     drawn.push(mark.draw())
-  }
+  })
 
   rims = body.holes.map(hole => rim(body, hole, scale))
   "{plate(body, scale)}{drawn}{rims}"

@@ -42,9 +42,9 @@ pub fn draw(study: Study) -> Html {
   center = (vec2(width, height) - (low + high) * scale) / 2.0
 
   var clutter = Clutter(clutter_reach)
-  for mark in figure.marks(study, scale) {
+  figure.each_mark(study, scale, mark => {
     clutter.add(mark.center(), mark.outer_radius() + clearance)
-  }
+  })
 
   // The safest come first, so that theirs are the numbers that get room.
   edges = study.rests.sorted_by(rest => -rest.lift).map(rest => RestingEdge(rest, body, scale))

@@ -2,7 +2,7 @@
 import ./conditions { Conditions }
 import ./ending { Outcome }
 import ./pose {
-  Amount, Pose, is_clear_of_ledge, is_supported, overhangs_left, overhangs_right, spare_energy,
+  Pose, is_clear_of_ledge, is_supported, overhangs_left, overhangs_right, spare_energy,
 }
 import ./rules { follows, is_unbroken, turns }
 import ./side { Side }
