@@ -1,37 +1,66 @@
 # How Odd Shapes Roll
 
-Rolls convex outlines along a sloping ledge without slipping. It finds each shape's balance point
-and resting places, prints what happens from each starting tilt, and saves an animated SVG with the
-paths that its points trace.
+This program shows how a flat shape rolls, rocks and comes to rest on a sloping ledge. It's for
+someone, such as a museum's exhibit designer, who wants to compare an egg, a wheel and a weighted toy
+before making them. A shape can have any outline that has no dents, and it never slips.
+
+You describe the ledge and the shapes in a text file, which is called a scene. The program prints a
+report of where each shape can rest and what it does when it's let go. It also saves an animated
+picture of each roll, with the paths that the shape's points trace.
+
+## An example
+
+This scene is in examples/domino.txt:
+
+    # A domino on a level ledge, with a wall at the right end.
+    ledge 200
+    start 140
+    stop right
+
+    shape Domino
+      outline 0,0 20,0 20,100 0,100
+      tilt 15 -20  # It's let go twice.
+
+Build the program, and then give it the scene and a name for the picture:
 
     stet build
-    tmp/main examples/museum.txt museum.svg
+    tmp/main examples/domino.txt domino.svg
 
-Open museum.svg in a browser. A viewer that can't animate shows the end of each roll.
-examples/odd.txt has a wheel that rolls uphill, and one with holes. The exit code is 1 for a mistake
-in the scene, 2 for a wrong command line, a scene that can't be read or a file that it won't
-overwrite, and 3 if the output couldn't be written.
+It prints this report, in which the balance point is the shape's center of gravity:
+
+    How odd shapes roll
+    A level ledge of 200 mm.
+    The right end has a stop with a bounce of 0.5.
+
+    Domino
+      4 corners, with the balance point at 10,50.
+      4 resting places:
+        edge  from    to      tilt  class       height      lift
+        1     0,0     20,0      0°  delicate  50.00 mm   0.99 mm
+        2     20,0    20,100   90°  firm      10.00 mm  40.99 mm
+        3     20,100  0,100   180°  delicate  50.00 mm   0.99 mm
+        4     0,100   0,0     -90°  firm      10.00 mm  40.99 mm
+      From a tilt of 15°: leans on the right stop at 39.26° after 0.38 s, 20.6 mm to the right, having rocked 2 times.
+        First hits the right stop after 0.23 s, at 431 mm/s, 77.4 mm above the ledge.
+      From a tilt of -20°: rests on edge 4 at -90° after 0.25 s, 42.3 mm to the left.
+
+Open domino.svg in a browser to watch both rolls. A viewer that can't animate shows the end of each.
+For more, examples/museum.txt has an egg, a wheel and a weighted toy, and examples/odd.txt has a wheel
+that rolls uphill and one with holes.
 
 The picture replaces an ordinary file only if that's empty or begins with `<svg`, as every picture
 does. Any other is left untouched, and there's no report. A device such as /dev/null is written to.
 
-## A scene
+The exit code is 1 for a mistake in the scene. It's 2 for a wrong command line, a scene that can't be
+read or a file that won't be overwritten, and 3 if the output couldn't be written.
 
+## Writing a scene
+
+The ledge's lines come first. Each shape then begins with `shape NAME`, and its own lines follow.
 Lengths are in millimeters, masses in grams and angles in degrees. In an outline, y points up.
 
-    # The ledge comes first, and then the shapes.
-    slope 4
-    stop right
-
-    shape Weighted toy
-      toy 60 96
-      weight 300 at 0,-20
-      tilt 110 -45
-
-    shape Doorstop
-      outline 0,0 80,0 80,10 20,44 0,40
-      tilt -60
-      trace 80,0 20,44
+A line that starts with `#` is a comment. In the middle of a line, a lone `#` begins a comment, so
+`title Room # 4` gives the heading "Room", while `title Room #4` gives "Room #4".
 
 | For the ledge | Meaning | Default |
 |-|-|-|
@@ -66,12 +95,6 @@ dent.
 A shape has to be at least 1 mm wide or high, as it's drawn. A wheel, an egg or a toy goes by the
 sizes on its line, so `wheel 1` is allowed.
 
-Numbers are read to six decimal places, and can be up to a million either way. An outline of 100,000
-corners takes about a second, and so do 200,000 holes. Each hole is checked against each edge, so
-10,000 holes in such an outline take about ten. The picture grows with the corners, the holes and
-the motion in it, and has no limit: the examples are under two megabytes, but an hour of rocking can
-be over a hundred.
-
 ## The results
 
 Edges are numbered counterclockwise, and edge 1 begins at the outline's first corner. A resting
@@ -93,90 +116,57 @@ A **stop** is a flat wall, square to the ledge and taller than any shape. A shap
 its corner on the ledge, and turns back at the bounce times its rate of turning. It **leans** once
 its weight presses it there, and it can't turn back by a thousandth of a radian. A shape may start
 touching a stop, but not inside it. A roll's first hit has a line of its own, with the touching
-point's speed toward the wall and its height above the ledge:
-
-    From a tilt of 15°: leans on the right stop at 39.26° after 0.38 s, 20.6 mm to the right, having rocked 2 times.
-      First hits the right stop after 0.23 s, at 431 mm/s, 77.4 mm above the ledge.
+point's speed toward the wall and its height above the ledge, as in the domino's report above.
 
 NOTES.md has the finer rules, and the ways in which a real shape would differ.
 
-## What's proved, and what's tested
+## Limits
 
-A roll is worked out as a list of poses, each of which is the shape at one moment. The proofs are
-about those poses, and take the shape's measurements as given. The measurements, the report and the
-picture are only tested, as is the rest of the second list below.
+Numbers are read to six decimal places, and can be up to a million either way. An outline of 100,000
+corners takes about a second, and so do 200,000 holes. Each hole is checked against each edge, so
+10,000 holes in such an outline take about ten. The picture grows with the corners, the holes and
+the motion in it, and has no limit: the examples are under two megabytes, but an hour of rocking can
+be over a hundred.
 
-Proved:
-- **No file destroyed.** Nothing is written but to a standard stream, or to a path that this run has
-  found to be missing, empty, no ordinary file, or a file that begins with `<svg`. Another program
-  could still change that file between the look and the save. Which names are standard streams,
-  that an old picture is replaced, and the message and exit code for any other file, are only
-  tested.
-- **No dents.** An outline that's rolled is convex.
-- **Holes.** Every hole in a shape that's rolled is within the outline, and no two overlap. Both are
-  judged exactly, and touching is allowed. If holes do overlap, the first that overlaps an earlier
-  one is found. Naming its line, and how much mass a hole takes away, are only tested.
-- **No slipping or skipping.** From each pose to the next, the shape either keeps its corner in the
-  same place, or has an edge flat on the ledge and passes the contact to that edge's other end.
-  That's the edge's length away, to the nearest nanometer, and passing it moves no point of the
-  shape. The count of whole turns changes just when the contact passes between the last corner and
-  the first.
-- **No sinking.** A shape never turns on a corner by more than the angle that was measured between
-  its two edges. That this leaves no corner below the ledge is checked each time that a position is
-  worked out. An error of up to a billionth of a radian is put right, and a larger one stops the
-  program.
-- **No energy gained.** A shape is let go with no motion. As it turns on a corner, it gains no more
-  energy of motion than the fall of its balance point gives, and pays for every rise. A landing adds
-  none, and leaves the balance point at the same height. The formula for a rise or fall is only
-  tested.
-- **No energy thrown away during a roll.** With `drag 0`, a turn on a corner loses nothing, except
-  that the top of a swing is found to a trillionth of a radian. With any drag, a landing leaves just
-  the share of the energy that's been worked out for its edge. That share, and what a drag costs,
-  are only tested.
-- **Resting places.** The edges that are found are exactly those that the balance point is vertically
-  above, and a roll only ends at rest with such an edge flat on the ledge. The corners and the
-  balance point are rounded to a nanometer for this, and the slope's sine and cosine to 12 places. A
-  place is on the brink just if the balance point is exactly above a corner, and otherwise firm just
-  if its lift is at least 2% of its height. Measuring the lift and the height is only tested.
-- **The ends of the ledge.** The contact corner is always on the ledge. A shape that reaches an end
-  has an edge flat with a corner beyond that end. After any other outcome, an edge that's flat is
-  wholly on the ledge. A start is refused just if it would have a contact corner off the ledge, or
-  is found to be inside a stop.
-- **Stops.** A shape never rolls off an end that has a stop, and never turns past the tilt at which
-  it's found to touch one. Finding that tilt is only tested, and so it isn't proved that the whole
-  shape stays out of the stop.
-- **Hits.** A hit takes no time, doesn't move the shape and adds no energy. With `drag 0`, it leaves
-  the energy of motion times the square of that stop's bounce. With a drag, that's only tested.
-- **Leaning.** A shape that leans has turned as far as the touch that was found, its weight turns it
-  that way, and it isn't flat on a resting place. The formula for which way the weight turns it is
-  only tested.
-- **Time** never runs backward, and a shape is only said to be still moving once the time is up.
+## What's proved, and what's only tested
 
-Only tested:
-- The measurements that those proofs start from: the balance point, the inertia, the angle at each
-  corner (so also that the angles add up to a whole turn), the slope's sine and cosine, and the
-  starting pose. Generated shapes are checked against the rules in the room's own coordinates. They
-  have holes too, and a drilled plate is compared with a count of the small squares that are left.
-- That no part of a shape is inside a stop, and that one that leans touches it. Every corner of
-  generated shapes is checked in every pose, to two nanometers. So is which starts are refused.
-- The first hit's time, speed and height, and how soon a shape leans.
-- The motion. Each turn, landing and hit of a generated shape is compared with a finely stepped
-  model, and wheels, rings and rocking blocks with textbook results. Under a heavy drag, a change of
-  speed is only checked to within a step or so.
-- That a roll ends, and not too soon: a shape is only said to rest once it can't rock visibly, and
-  to balance once its balance point is above the corner that it stands on.
-- Where a pose puts each point of the shape, beyond its not being below the ledge. The distance in
-  the report, the traced paths and the energy chart come from that.
-- Lifts and heights, against generated shapes that are laid down edge by edge.
-- That the default count of corners is close to the curve, and the slopes that a wheel can rest on.
-- That a scene and its mirror image get mirrored answers.
-- Reading a scene (including finding an outline's corners and direction, and refusing one that's
-  too small), and the report. Its table is read back, and a shape that's started from a tilt in it
-  has to lie still. Each outcome's line is read back too, and has to tell of any visible motion.
-- The picture. test/picture.py plays the SVG, and checks at and between its frames that no shape
-  slips, sinks, floats, enters or overtops a stop, or gets higher than it began, and that each trail
-  ends at its point. It also checks that each roll is the report's, with the same shape, start, end,
-  distance, time, rocking and first hit, and that each hole has its true size and place, in the
-  roll and in the portrait, and hides no mark.
-- The portrait. Those of generated shapes are read back, to check that no resting edge's color or
-  number hides a hole or a mark, and that each color is seen.
+The program works out a roll as a series of moments. The compiler proves the rules below for every
+scene, at each of those moments. The proofs take the shape's measurements as given, and they don't
+cover the report or the picture.
+
+- **Only a picture is overwritten.** The program writes only to a standard stream, or to a path that
+  it has found to be missing, empty, not an ordinary file, or a picture. Another program could still
+  change that file before it's saved. Which names are standard streams is only tested.
+- **A shape that's rolled has no dents.** Its holes are within its outline, and don't overlap.
+- **A shape never slips or skips a corner.** It stands on one corner until an edge lands, and then on
+  that edge's other end, which is the edge's length away to the nearest nanometer.
+- **A shape never turns on a corner by more than the angle that was measured there.** That no corner
+  is then below the ledge is checked as the program runs. An error of up to a billionth of a radian
+  is put right, and a larger one stops the program.
+- **A shape starts still, and never gains energy.** With `drag 0`, a hit costs just what its bounce
+  says, and turning costs nothing, except that the top of a swing is found to a trillionth of a
+  radian. The formula for a rise or fall, and what a landing or a drag costs, are only tested.
+- **The resting places are just the edges that the balance point is vertically above,** and a shape
+  only rests on one of those. For this, points are rounded to a nanometer, and the slope's sine and
+  cosine to 12 places. Each place has the right class for the lift and height that were measured.
+- **The corner that a shape stands on is always on the ledge.** A shape only reaches an end when an
+  edge is flat with a corner beyond that end, and never if there's a stop there.
+- **A shape never turns past the tilt at which it's found to touch a stop.** It only leans once it
+  has turned that far, and its weight turns it that way. Finding that tilt, and which way the weight
+  turns it, are only tested, so it isn't proved that the whole shape stays out of the stop.
+- **Time never runs backward,** and a shape is only said to be still moving once the time is up.
+
+These are only tested, mostly on generated shapes:
+
+- The measurements are checked by other methods. They include the balance point, the inertia, the
+  angles at the corners, the starting position, and each resting place's lift and height.
+- The motion is compared with a finely stepped model, and with textbook results. Under a heavy drag,
+  a change of speed is only checked to within a step or so.
+- Tests check that a roll ends, and not too soon, that no corner is inside a stop by more than two
+  nanometers, and that a scene and its mirror image get mirrored answers.
+- Reading a scene, the messages, the exit codes and the report are tested on examples. The table of
+  resting places and each outcome's line are also read back, and checked against the roll.
+- The picture is played back, and checked against the report and the rules, even between its frames.
+  The upright drawing of each shape is checked for a color or a number that hides a hole or a mark.
+
+To run the proofs and the tests, use `stet prove` and `stet test --scripts`.

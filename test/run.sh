@@ -8,6 +8,16 @@ expect_text() {
 
 examples=$(dirname "$0")/../examples
 
+# README.md shows this scene and its report, each as an indented block.
+"$PROGRAM" "$examples/domino.txt" domino.svg > out
+readme=$(sed 's/^    //' "$examples/../README.md")
+for shown in "$examples/domino.txt" out; do
+  case $readme in
+    *"$(cat "$shown")"*) ;;
+    *) echo "README.md doesn't show: $(cat "$shown")"; exit 1 ;;
+  esac
+done
+
 "$PROGRAM" "$examples/museum.txt" museum.svg > out
 expect_text 'From a tilt of 10°: rests on edge 271'
 expect_text 'From a tilt of 0°: leans on the right stop'
