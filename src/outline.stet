@@ -232,7 +232,6 @@ proof fn clears_earlier(corners: [Point], edge: Int, other: Int) {
   if 0 < other < edge - 1 {
     clears_earlier(corners, edge - 1, other)
     first_sees_in_order(corners, other, edge)
-    prove in_turn(corners, edge - 1, edge, edge + 1)
     rays(corners[edge], corners[edge + 1], corners[0], corners[other], corners[edge - 1])
   }
 }
