@@ -32,6 +32,7 @@ These are the rules that neither SPEC.md nor README.md gives.
   outside the outline passes through a stop.
 - A hole is a true circle, but has to fit the polygon that stands for a curve, so `wheel 70` has no
   room for `hole 70`. Whether it touches or overlaps is judged exactly.
+- A weight that's in a hole keeps its full mass.
 - A shape rolls as one piece, even if its holes leave it joined only at points.
 - Rounding shows in a ring that has thousands of corners and a wall of a few nanometers. Its balance
   point is off by 3 nanometers at 100 mm across, and by meters at a kilometer.
@@ -65,8 +66,8 @@ These are the rules that neither SPEC.md nor README.md gives.
   its last millimeter beyond the end has reached it, where a real one would lie still.
 
 ### Stops
-- A shape hits a stop when turning further would take any part of it into the wall. So a sharp
-  corner that lands right at the foot of the wall isn't a hit.
+- A shape hits a stop when turning further would take any part of it into the wall, and the hit
+  takes no time. A sharp corner that lands right at the foot of the wall isn't a hit.
 - If an edge lands just as a shape hits, the stop comes first: the shape turns back on the corner
   that it was on, and pays for no landing.
 - Touching is judged to the nearest nanometer: for a start, for an edge that lands just then, and
