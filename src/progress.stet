@@ -2,12 +2,12 @@
 import ./conditions { Conditions }
 import ./ending { Outcome }
 import ./pose {
-  Pose, is_clear_of_ledge, is_supported, overhangs_left, overhangs_right, spare_energy,
+  Pose, is_clear_of_ledge, is_supported, overhangs_left, overhangs_right, rebounds, spare_energy,
 }
 import ./rules { follows, is_unbroken, turns }
 import ./side { Side }
 import ./stepping { frame_seconds, next_swing, spin }
-import ./stops { Leeway, is_sound, stops_short }
+import ./stops { Leeway, is_against, is_sound, stops_short }
 import ./track { Track }
 
 // A pose is kept at least this often, in radians, as well as once a frame.
@@ -99,6 +99,12 @@ fn Progress.hand_over(edit self) {
 }
 
 fn Progress.hit_if_touching(edit self, side: Side) {
+  // To `follows`, a hit that costs nothing looks like a turn of no length, so this says that the
+  // stop's own bounce is used.
+  claim if is_against(old @now, @leeway, side) and @conditions.stops.bounce(side) is some(share) {
+    rebounds(old @now, @now, side, share)
+  }
+
   touch = @leeway.reached(@now, side) else return
   bounce = @conditions.stops.bounce(side) else return
   if @first_hit is none {
